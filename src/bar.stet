@@ -1,0 +1,120 @@
+// The bar of iron, and what a blow does to it.
+//
+// The bar is a row of sections, from the tongs to the tip. Each holds some units of metal as
+// thickness and some as width.
+
+pub const section_count = 10
+
+// The thickness and the width of every section of a new bar.
+pub const stock_size = 16
+pub const total_metal = 2 * section_count * stock_size
+
+// No blow makes a section thinner or narrower than this.
+pub const thinnest = 2
+
+// Heat is in thousandths of a degree Celsius, so that a moment's cooling is a whole number.
+pub const degree = 1000
+pub const room_heat = 20 * degree
+pub const black_heat = 600 * degree  // Metal this cold doesn't move.
+pub const fire_heat = 1200 * degree
+
+pub type Section = Int where 0 <= it < section_count
+pub type Units = Int where 0 <= it <= total_metal
+pub type Heat = Int where room_heat <= it <= fire_heat
+
+// A blow's force is the number of units that it moves at the fire's heat.
+pub type Force = Int where 1 <= it <= stock_size
+
+// The side of the bar that's turned up. A blow on the flat thins it, and one on the edge narrows
+// it.
+pub type Face = flat | edge
+
+pub fn Face.turned(self) -> Face {
+  if self is :flat { :edge } else { :flat }
+}
+
+pub type Profile = [Units; section_count]
+
+pub data Shape { thickness: Profile, width: Profile }
+
+pub const stock = Shape {
+  thickness: [stock_size; section_count],
+  width: [stock_size; section_count],
+}
+
+// How tall each section stands when this face is up.
+pub fn Shape.heights(self, face: Face) -> Profile {
+  if face is :flat { @thickness } else { @width }
+}
+
+pub fn Shape.metal_at(self, at: Section) -> Int { @thickness[at] + @width[at] }
+
+pub type Bar {
+  pub readonly shape: Shape = stock,
+  pub readonly heat: [Heat; section_count] = [fire_heat; section_count],
+}
+  // Metal is never made or lost.
+  claim @shape.thickness.sum() + @shape.width.sum() == total_metal
+  // The bar is never cut through.
+  claim every at in 0..section_count {
+    @shape.thickness[at] >= thinnest and @shape.width[at] >= thinnest
+  }
+
+pub fn Bar.new() -> Bar { Bar {} }
+
+// How many units a blow moves, if the spot has that many to spare.
+pub fn flow(force: Force, heat: Heat) -> Units {
+  claim result <= force
+  claim (result == 0) == (heat <= black_heat)
+
+  if heat <= black_heat { return 0 }
+  (force * (heat - black_heat)).ceil_div(fire_heat - black_heat)
+}
+
+pub proof fn harder_or_hotter_never_moves_less(light: Force, hard: Force, cool: Heat, hot: Heat) {
+  require light <= hard, cool <= hot
+
+  claim flow(light, cool) <= flow(hard, hot)
+}
+
+// Lands a blow on one section, and returns how many units it moved.
+pub fn Bar.strike(edit self, at: Section, face: Face, force: Force) -> Units {
+  spec before = old @shape
+  claim result == min(flow(force, @heat[at]), before.heights(face)[at] - thinnest)
+  claim @shape.heights(face)[at] == before.heights(face)[at] - result
+  claim @heat == old @heat
+
+  // A blow that moves anything sends some of it out of the section, and only next door.
+  claim if result > 0 { @shape.metal_at(at) < before.metal_at(at) } else { @shape == before }
+  claim every other in 0..section_count {
+    if (other - at).abs() == 1 { @shape.metal_at(other) >= before.metal_at(other) }
+  }
+
+  claim every other in 0..section_count {
+    if (other - at).abs() > 1 {
+      @shape.thickness[other] == before.thickness[other]
+        and @shape.width[other] == before.width[other]
+    }
+  }
+
+  moved = min(flow(force, @heat[at]), @shape.heights(face)[at] - thinnest)
+  match face {
+    :flat => squeeze(edit @shape.thickness, edit @shape.width, at, moved)
+    :edge => squeeze(edit @shape.width, edit @shape.thickness, at, moved)
+  }
+
+  moved
+}
+
+// A third of the units bulge out sideways. The neighbors share the rest, and an odd unit goes
+// toward the tip.
+fn squeeze(edit struck: Profile, edit across: Profile, at: Section, units: Units) {
+  bulge = units / 3
+  along = units - bulge
+  toward_tongs = if at == 0 { 0 } else if at == section_count - 1 { along } else { along / 2 }
+
+  struck[at] -= units
+  across[at] += bulge
+  if at > 0 { struck[at - 1] += toward_tongs }
+  if at < section_count - 1 { struck[at + 1] += along - toward_tongs }
+}
