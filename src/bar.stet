@@ -2,6 +2,7 @@
 //
 // The bar is a row of sections, from the tongs to the tip. Each holds some units of metal as
 // thickness and some as width.
+import ./ticks { tick }
 
 pub const section_count = 10
 
@@ -17,6 +18,10 @@ pub const degree = 1000
 pub const room_heat = 20 * degree
 pub const black_heat = 600 * degree  // Metal this cold doesn't move.
 pub const fire_heat = 1200 * degree
+
+// How long the fire takes to bring the coldest bar back to its own heat.
+pub const reheat_time = 5s
+const warming_per_tick = (fire_heat - room_heat).ceil_div(reheat_time / tick)
 
 pub type Section = Int where 0 <= it < section_count
 pub type Units = Int where 0 <= it <= total_metal
@@ -117,4 +122,23 @@ fn squeeze(edit struck: Profile, edit across: Profile, at: Section, units: Units
   across[at] += bulge
   if at > 0 { struck[at - 1] += toward_tongs }
   if at < section_count - 1 { struck[at + 1] += along - toward_tongs }
+}
+
+// One tick out of the fire. Slight sections cool sooner, and the anvil chills the one that's on it.
+pub fn Bar.cool(edit self, on_anvil: Section) {
+  claim @shape == old @shape
+  claim every at in 0..section_count { @heat[at] <= (old @heat)[at] }
+
+  for at in 0..section_count {
+    ticks_to_cool = 150 * (@shape.metal_at(at) + stock_size)
+    loss = (@heat[at] - room_heat) / ticks_to_cool
+    @heat[at] -= if at == on_anvil { 2 * loss } else { loss }
+  }
+}
+
+// One tick in the fire.
+pub fn Bar.warm(edit self) {
+  claim @shape == old @shape
+
+  for edit heat in @heat { heat = min(heat + warming_per_tick, fire_heat) }
 }

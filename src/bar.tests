@@ -40,3 +40,28 @@ test "any run of blows keeps all of the metal" (blows: List<Blow>) {
   for blow in blows { _ = bar.strike(blow.at, blow.face, blow.force) }
   expect bar.shape.thickness.sum() + bar.shape.width.sum() == 320
 }
+
+fn Bar.cool_for(edit self, time: Duration, on_anvil: Section) {
+  for _ in 0..time / tick { @cool(on_anvil) }
+}
+
+test "a bar can be worked for half a minute, and is black after a whole one" {
+  var bar = Bar.new()
+  bar.cool_for(30s, 0)
+  expect flow(9, bar.heat[5]) == 3
+  bar.cool_for(30s, 0)
+  expect bar.heat.all(heat => heat <= black_heat)
+}
+
+test "a slight section cools sooner, and so does the one on the anvil" {
+  var bar = Bar.new()
+  _ = bar.strike(7, :flat, 9)
+  bar.cool_for(10s, 0)
+  expect bar.heat[7] < bar.heat[3] and bar.heat[0] < bar.heat[3]
+}
+
+test "one reheating is enough for the coldest bar" {
+  var bar = Bar { heat: [room_heat; section_count] }
+  for _ in 0..reheat_time / tick { bar.warm() }
+  expect bar.heat.all(heat => heat == fire_heat)
+}
