@@ -1,0 +1,86 @@
+// The helper, who swings the sledge on the beats between the smith's blows. This module never sees
+// the bar, so only those blows can set the tempo.
+import ./tempo { Pace, pace_of }
+import ./ticks { tick }
+
+// For the end of a swing the sledge is coming down, and it's too late to get a blow in.
+pub const fall_time = 150ms
+
+// The helper won't start a swing once the smith has been still for this many beats.
+const patience = 5
+
+// A swing lasts one beat of its pace. `aloft` is how much of that has gone by.
+pub data Swing { pace: Pace, aloft: Duration = 0s }
+
+pub fn Swing.time_left(self) -> Duration { @pace.beat - @aloft }
+
+pub type Stance =
+  | resting
+  | waiting(Duration)  // the time since the sledge landed
+  | swinging(Swing)
+
+pub type Helper {
+  pub readonly stance: Stance = :resting,
+  pub readonly blows: List<Duration> = [],      // when the smith struck, oldest first
+  pub readonly has_smith_struck: Bool = false,  // since the sledge last landed
+}
+  // The smith never waits for a swing that isn't coming.
+  claim if @has_smith_struck { @stance is :swinging(_) }
+
+pub fn Helper.new() -> Helper { Helper {} }
+
+pub fn Helper.pace(self) -> Pace { pace_of(@blows) }
+
+pub fn Helper.swing(self) -> Swing? {
+  if @stance is :swinging(swing) { swing } else { none }
+}
+
+pub fn Helper.is_smiths_turn(self) -> Bool {
+  is_falling = @swing() is some(swing) and swing.time_left() <= fall_time
+  not @has_smith_struck and not is_falling
+}
+
+// The smith strikes. That starts a swing, unless the blow is late and one has already begun.
+pub fn Helper.hear_blow(edit self, now: Duration) {
+  proved require @is_smiths_turn()
+  claim @blows == old @blows + [now] and @has_smith_struck
+  claim @swing() == ((old self).swing() else Swing { pace: pace_of(@blows), aloft: 0s })
+
+  @blows.push(now)
+  if @stance is not :swinging(_) { @stance = :swinging(Swing { pace: @pace() }) }
+  @has_smith_struck = true
+}
+
+// One tick goes by. Returns the pace of the swing that lands in it, if one does.
+pub fn Helper.advance(edit self, now: Duration, has_bar: Bool) -> Pace? {
+  claim @blows == old @blows
+  claim @has_smith_struck == (old @has_smith_struck and result is none)
+
+  // Only a swing that has been up for its whole beat lands, and nothing hurries or alters one.
+  claim match (old self).swing() {
+    some(swing) if swing.aloft + tick >= swing.pace.beat =>
+      result == swing.pace and @swing() is none
+    some(swing) => result is none and @swing() == Swing { ..swing, aloft: swing.aloft + tick }
+    none => result is none and (@swing() is none or @swing() == Swing { pace: pace_of(@blows) })
+  }
+
+  match @stance {
+    :resting => {}
+    :waiting(waited) if waited + tick < @pace().beat => @stance = :waiting(waited + tick)
+    :waiting(_) if has_bar and @expects_more(now) => @stance = :swinging(Swing { pace: @pace() })
+    :waiting(_) => @stance = :resting
+    :swinging(swing) if swing.aloft + tick < swing.pace.beat =>
+      @stance = :swinging(Swing { ..swing, aloft: swing.aloft + tick })
+    :swinging(swing) => {
+      @has_smith_struck = false
+      @stance = :waiting(0s)
+      return swing.pace
+    }
+  }
+
+  none
+}
+
+fn Helper.expects_more(self, now: Duration) -> Bool {
+  @blows.last() is some(last) and now - last < @pace().beat * patience
+}
