@@ -1,0 +1,129 @@
+// One order being forged: what the smith can do, and what time does.
+import ./bar { Bar, Face, Section, Units, reheat_time, section_count }
+import ./helper { Helper }
+import ./order { Order }
+import ./tempo { Pace, hand_force }
+import ./ticks { tick }
+
+// Sliding the bar left brings its tip toward the hammers.
+pub type Move = slide_left | slide_right | turn | strike | reheat | hand_in
+
+// What came of a blow, with the units that it moved.
+pub type Impact = hand(Units) | sledge(Pace, Units) | bare_anvil | out_of_turn
+
+pub type Job {
+  pub readonly order: Order,
+  pub readonly bar: Bar,
+  pub readonly helper: Helper,
+  pub readonly at: Section = section_count / 2,  // the section under the hammers
+  pub readonly face: Face = :flat,
+  pub readonly clock: Duration = 0s,
+  pub readonly fire_left: Duration = 0s,
+  pub readonly faults: Size = 0,  // blows out of turn
+  pub readonly is_handed_in: Bool = false,
+  pub readonly last_impact: Impact? = none,
+  pub readonly last_impact_time: Duration = 0s,
+}
+
+pub fn Job.new(order: Order) -> Job { Job { order, bar: Bar.new(), helper: Helper.new() } }
+
+// Time stands still until the first blow, so that the smith can study the pattern.
+pub fn Job.has_begun(self) -> Bool { not @helper.blows.is_empty() }
+
+pub fn Job.time_left(self) -> Duration { @order.time_allowed - @clock }
+pub fn Job.is_over(self) -> Bool { @is_handed_in or @time_left() <= 0s }
+pub fn Job.is_in_fire(self) -> Bool { @fire_left > 0s }
+
+pub fn Job.can_strike(self) -> Bool {
+  not @is_over() and not @is_in_fire() and @helper.is_smiths_turn()
+}
+
+// Whether the spot that was under the hammers has given way to one blow of this force.
+spec fn Job.is_struck_from(self, before: Job, force: bar.Force) -> Bool {
+  height = before.bar.shape.heights(before.face)[before.at]
+  @bar.shape.heights(before.face)[before.at]
+    == max(height - bar.flow(force, before.bar.heat[before.at]), bar.thinnest)
+}
+
+pub fn Job.make_move(edit self, move: Move) {
+  spec before = old self
+  claim @bar.heat == before.bar.heat and @clock == before.clock
+
+  // A blow in turn is all that moves metal, and all that the helper notices.
+  claim if move is :strike and before.can_strike() {
+    @is_struck_from(before, hand_force)
+      and @helper.blows == before.helper.blows + [@clock]
+      and not @can_strike()
+  } else {
+    @bar == before.bar and @helper == before.helper
+  }
+
+  // Nothing that the smith does alters a swing that's being shown.
+  claim if before.helper.swing() is some(swing) { @helper.swing() == swing }
+
+  if @is_over() { return }
+  match move {
+    :slide_left => if @at < section_count - 1 { @at += 1 }
+    :slide_right => if @at > 0 { @at -= 1 }
+    :turn => @face = @face.turned()
+    :strike => if not @is_in_fire() { @strike() }
+    :reheat => if @has_begun() and not @is_in_fire() { @fire_left = reheat_time }
+    :hand_in => @is_handed_in = true
+  }
+}
+
+fn Job.strike(edit self) {
+  if @helper.is_smiths_turn() {
+    @helper.hear_blow(@clock)
+    moved = @bar.strike(@at, @face, hand_force)
+    @record(:hand(moved))
+  } else {
+    @faults += 1
+    @record(:out_of_turn)
+  }
+}
+
+// One tick goes by.
+pub fn Job.advance(edit self) {
+  spec before = old self
+  spec is_running = before.has_begun() and not before.is_over()
+  claim if is_running { @clock == before.clock + tick } else { self == before }
+  claim @helper.blows == before.helper.blows
+
+  // Only the fire heats the bar.
+  claim if not before.is_in_fire() {
+    every at in 0..section_count { @bar.heat[at] <= before.bar.heat[at] }
+  }
+
+  // The sledge moves metal only at the end of a swing, and with the force of that swing.
+  claim if is_running
+      and not before.is_in_fire()
+      and before.helper.swing() is some(swing)
+      and swing.aloft + tick >= swing.pace.beat {
+    @is_struck_from(before, swing.pace.force)
+  } else {
+    @bar.shape == before.bar.shape
+  }
+
+  if not @has_begun() or @is_over() { return }
+  @clock += tick
+  if @helper.advance(@clock, has_bar: not @is_in_fire()) is some(pace) { @land_sledge(pace) }
+
+  if @is_in_fire() {
+    @bar.warm()
+    @fire_left -= tick
+  } else {
+    @bar.cool(@at)
+  }
+}
+
+fn Job.land_sledge(edit self, pace: Pace) {
+  if @is_in_fire() { return @record(:bare_anvil) }
+  moved = @bar.strike(@at, @face, pace.force)
+  @record(:sledge(pace, moved))
+}
+
+fn Job.record(edit self, impact: Impact) {
+  @last_impact = impact
+  @last_impact_time = @clock
+}

@@ -1,0 +1,100 @@
+import ./bar { fire_heat, stock }
+
+fn Job.wait(edit self, time: Duration) {
+  for _ in 0..time / tick { @advance() }
+}
+
+fn begun() -> Job {
+  var job = Job.new(:chisel)
+  job.make_move(:strike)
+  job
+}
+
+test "nothing happens until the first blow" {
+  var job = Job.new(:chisel)
+  job.make_move(:reheat)
+  job.wait(10s)
+  expect job == Job.new(:chisel)
+}
+
+test "the sledge lands on whatever has been brought under it" {
+  var job = begun()
+  expect job.last_impact == :hand(2)
+  job.make_move(:slide_right)
+  job.make_move(:slide_right)
+  job.make_move(:turn)
+  job.wait(890ms)
+  expect job.bar.shape.width == stock.width
+  job.wait(10ms)
+  expect job.last_impact == :sledge(:slow, 3)
+  expect job.bar.shape.width == [16, 16, 17, 13, 17, 16, 16, 16, 16, 16]
+}
+
+test "the bar can't be slid off the anvil" {
+  var job = begun()
+  for _ in 0..20 { job.make_move(:slide_left) }
+  expect job.at == 9
+  for _ in 0..20 { job.make_move(:slide_right) }
+  expect job.at == 0
+}
+
+test "a second blow in one gap is a fault" {
+  var job = begun()
+  job.make_move(:strike)
+  expect job.faults == 1 and job.last_impact == :out_of_turn and job.bar == begun().bar
+}
+
+test "reheating takes five seconds, in which no blow reaches the bar" {
+  var job = begun()
+  job.wait(40s)
+  job.make_move(:strike)
+  shape = job.bar.shape
+  job.make_move(:reheat)
+  job.wait(4990ms)
+  job.make_move(:reheat)
+  job.make_move(:strike)
+  expect job.is_in_fire() and job.last_impact == :bare_anvil and job.faults == 0
+  job.wait(10ms)
+  expect job.can_strike() and job.clock == 45s and job.bar.shape == shape
+  expect job.bar.heat.all(heat => heat == fire_heat)
+}
+
+test "the job ends when its time is up" {
+  var job = begun()
+  job.wait(job.order.time_allowed - tick)
+  expect not job.is_over()
+  job.wait(1s)
+  expect job.is_over() and job.time_left() == 0s
+}
+
+test "a piece that's handed in stays as it is" (move: Move) {
+  var job = begun()
+  job.make_move(:hand_in)
+  handed_in = job
+  job.make_move(move)
+  job.wait(2s)
+  expect job == handed_in
+}
+
+test "whatever the smith does, blows alternate and swings are shown" (steps: List<(Move, u8)>) {
+  var job = begun(), blows_in_gap = 1, shown = 0s
+  for (move, ticks) in steps {
+    blows = job.helper.blows.size
+    if move is not :hand_in { job.make_move(move) }
+    blows_in_gap += job.helper.blows.size - blows
+    expect blows_in_gap <= 1
+
+    for _ in 0..ticks {
+      if job.is_over() { return }
+      (swing, shape) = (job.helper.swing(), job.bar.shape)
+      job.advance()
+      if swing is not none { shown += tick }
+      if swing is some(landed) and job.helper.swing() is none {
+        expect shown == landed.pace.beat
+        (blows_in_gap, shown) = (0, 0s)
+      } else {
+        expect job.bar.shape == shape
+      }
+    }
+  }
+}
