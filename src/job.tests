@@ -26,8 +26,8 @@ test "the sledge lands on whatever has been brought under it" {
   job.wait(890ms)
   expect job.bar.shape.width == stock.width
   job.wait(10ms)
-  expect job.last_impact == :sledge(:slow, 3)
-  expect job.bar.shape.width == [16, 16, 17, 13, 17, 16, 16, 16, 16, 16]
+  expect job.last_impact == :sledge(:slow, 4)
+  expect job.bar.shape.width == [16, 16, 17, 12, 18, 16, 16, 16, 16, 16]
 }
 
 test "the bar can't be slid off the anvil" {

@@ -2,23 +2,25 @@
 import ./bar { Face, Section, Shape, section_count, stock }
 
 pub table Order | title: Str | time_allowed: Duration | brief: Str {
-  chisel        | "Chisel"   | 120s                   | "Draw the tip down to a wide, thin edge."
-  hook          | "Hook"     | 150s                   | "Thin the shank, and heap the metal into a barb."
-  spoon         | "Spoon"    | 180s                   | "Narrow the neck, and spread the bowl."
+  chisel        | "Chisel"   | 90s                    | "Draw the tip down to a wide, thin edge."
+  spoon         | "Spoon"    | 150s                   | "Narrow the neck, and spread the bowl."
+  hook          | "Hook"     | 150s                   | "Flatten the shank, and heap up a barb."
 }
 
+// Blows spread metal both ways, so carrying it twice as far takes four times the work. A pattern
+// should find its metal within a few sections of where it's wanted.
 pub table pattern(order: Order) -> Shape {
   :chisel => Shape {
-    thickness: [20, 20, 19, 19, 17, 15, 12, 9, 6, 3],
-    width: [16, 15, 15, 15, 16, 17, 19, 21, 22, 24],
-  }
-  :hook   => Shape {
-    thickness: [24, 22, 14, 10, 9, 8, 8, 10, 38, 24],
-    width: [26, 22, 14, 12, 12, 12, 12, 13, 16, 14],
+    thickness: [18, 18, 19, 19, 18, 16, 13, 10, 6, 3],
+    width: [16, 14, 13, 13, 14, 17, 20, 23, 25, 25],
   }
   :spoon  => Shape {
-    thickness: [16, 15, 14, 14, 15, 14, 9, 6, 7, 12],
-    width: [18, 14, 10, 8, 8, 14, 30, 38, 36, 22],
+    thickness: [16, 16, 17, 18, 18, 15, 8, 5, 6, 10],
+    width: [20, 17, 13, 10, 9, 12, 26, 34, 32, 18],
+  }
+  :hook   => Shape {
+    thickness: [17, 16, 12, 10, 9, 8, 8, 10, 36, 22],
+    width: [18, 18, 19, 19, 19, 18, 16, 14, 16, 15],
   }
 }
 
@@ -28,7 +30,7 @@ claim every order: Order {
 }
 
 // A file will take care of being out by this many units.
-pub const tolerance = 1
+pub const tolerance = 2
 
 pub type Percent = Int where 0 <= it <= 100
 

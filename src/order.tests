@@ -3,12 +3,12 @@ test "a new bar has no fit, and the pattern fits perfectly" {
   expect order.fit(stock) == 0 and order.fit(pattern(order)) == 100
 }
 
-test "one unit out is forgiven, and two aren't" {
+test "two units out are forgiven, and three aren't" {
   var shape = pattern(:chisel)
-  shape.width[4] += 1
+  shape.width[4] += 2
   expect Order.chisel.fit(shape) == 100
   shape.width[4] += 1
-  expect Order.chisel.fit(shape) == 98
+  expect Order.chisel.fit(shape) == 97
 }
 
 test "a bar that's further off than a new one has no fit" {

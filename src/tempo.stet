@@ -5,9 +5,9 @@ pub const hand_force: Force = 2
 
 // The smith and the helper strike on alternate beats, so each strikes once in two.
 pub table Pace | beat: Duration | force: Force | weight: Str {
-  slow         | 900ms          | 3            | "light"
-  steady       | 600ms          | 6            | "firm"
-  quick        | 400ms          | 9            | "heavy"
+  slow         | 900ms          | 4            | "light"
+  steady       | 600ms          | 7            | "firm"
+  quick        | 400ms          | 10           | "heavy"
 }
 
 // Takes the times of the smith's blows, oldest first, and returns the pace that's nearest to that

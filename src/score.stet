@@ -1,0 +1,54 @@
+// What a finished piece earns.
+import ./bar
+import ./job { Job }
+import ./order { Percent }
+
+const points_per_percent = 10
+const points_per_spare_second = 3
+const points_per_fault = 5
+
+pub data Score { for_fit: Int, for_time: Int, for_faults: Int }
+
+// Spare time is paid in proportion to the fit, so that there's nothing to gain by giving up.
+pub fn Score.new(fit: Percent, spare_seconds: Size, faults: Size) -> Score {
+  Score {
+    for_fit: fit * points_per_percent,
+    for_time: spare_seconds * points_per_spare_second * fit / 100,
+    for_faults: -faults * points_per_fault,
+  }
+}
+
+pub fn Score.total(self) -> Int { max(@for_fit + @for_time + @for_faults, 0) }
+
+pub fn score_of(job: Job) -> Score {
+  claim if job.bar.shape == bar.stock { result.total() == 0 }
+
+  Score(job.order.fit(job.bar.shape), job.time_left().seconds(), job.faults)
+}
+
+pub proof fn a_closer_fit_never_scores_less(
+  rough: Percent,
+  fine: Percent,
+  spare: Size,
+  faults: Size,
+) {
+  require rough <= fine
+
+  claim Score(rough, spare, faults).total() <= Score(fine, spare, faults).total()
+}
+
+pub proof fn delays_and_faults_never_pay(fit: Percent, spare: Size, faults: Size) {
+  require spare > 0, faults < 1 << 32
+
+  claim Score(fit, spare - 1, faults).total() <= Score(fit, spare, faults).total()
+  claim Score(fit, spare, faults + 1).total() <= Score(fit, spare, faults).total()
+}
+
+pub table verdict(fit: Percent) -> Str {
+  100     => "A master's piece. It lies on its pattern like a shadow."
+  90..=99 => "Fine work. A few strokes of the file will finish it."
+  75..=89 => "Sound work. The customer pays without a word."
+  50..=74 => "Rough, but anyone can tell what it's meant to be."
+  1..=49  => "The customer turns it over, and asks what it is."
+  0       => "It's still a good piece of iron."
+}
