@@ -1,0 +1,127 @@
+// Draws one face of a piece of iron over its pattern. A unit of metal is an eighth of a row.
+import extra/tui { Color, Frame, Style }
+import ./bar { Face, Profile, Section, Shape, section_count }
+import ./order { Order, pattern, tolerance }
+import ./palette { chalk, chalk_shadow, dark, ink, surplus }
+
+pub const section_columns = 4
+pub const piece_columns = section_count * section_columns
+
+const eighths = [" ", "▁", "▂", "▃", "▄", "▅", "▆", "▇", "█"]
+
+pub data Picture { metal: Profile, wanted: Profile, colors: [Color; section_count] }
+
+pub fn Picture.new(
+  order: Order,
+  shape: Shape,
+  face: Face,
+  colors: [Color; section_count],
+) -> Picture {
+  Picture { metal: shape.heights(face), wanted: pattern(order).heights(face), colors }
+}
+
+// Draws it standing on the row `floor`. What's taller than `rows` is cut off.
+pub fn Picture.draw_from_side(self, edit frame: Frame, left: Int, floor: Int, rows: Int) {
+  for column in 0..piece_columns {
+    stack = @stack_at(column)
+    for level in 0..rows {
+      if stack.cell(level) is some(cell) {
+        cell.draw_upright(edit frame, left + column, floor - level)
+      }
+    }
+  }
+}
+
+// Draws it in the six rows from `top`, with half on each side of their middle.
+pub fn Picture.draw_from_above(self, edit frame: Frame, left: Int, top: Int) {
+  for column in 0..piece_columns {
+    whole = @stack_at(column)
+    half = Stack { ..whole, metal: whole.metal.ceil_div(2), wanted: whole.wanted.ceil_div(2) }
+    for level in 0..3 {
+      cell = half.cell(level) else continue
+      cell.draw_upright(edit frame, left + column, top + 2 - level)
+      cell.draw_hanging(edit frame, left + column, top + 3 + level)
+    }
+  }
+}
+
+// Writes how far each section is over or under the pattern. The one that's `marked` stands out.
+pub fn Picture.draw_gauge(self, edit frame: Frame, left: Int, row: Int, marked: Section? = none) {
+  for at in 0..section_count {
+    excess = @metal[at] - @wanted[at]
+    text = if excess > 0 { "+{excess}" } else { "{excess}" }
+    style = if excess > tolerance {
+      Style { ..ink(surplus), bold: true }
+    } else if excess < -tolerance {
+      ink(chalk)
+    } else {
+      palette.good
+    }
+
+    padded = text.pad_start(section_columns - 1).pad_end(section_columns)
+    frame.put(left + at * section_columns, row, padded, Style { ..style, reverse: marked == at })
+  }
+}
+
+// One column of the picture, in eighths of a row.
+data Stack { metal: Int, wanted: Int, color: Color }
+
+fn Picture.stack_at(self, column: Int) -> Stack {
+  Stack {
+    metal: smoothed(@metal, column),
+    wanted: smoothed(@wanted, column),
+    color: @colors[column / section_columns],
+  }
+}
+
+// A section's outer columns lean toward its neighbors, so that the outline is a curve.
+fn smoothed(profile: Profile, column: Int) -> Int {
+  at = column / section_columns
+  beside = match column % section_columns {
+    0 if at > 0 => at - 1
+    3 if at < section_count - 1 => at + 1
+    else => at
+  }
+
+  (2 * profile[at] + profile[beside] + 1) / 3
+}
+
+// A character has two colors, so a cell is `depth` eighths of one, and the rest of another.
+type Cell = solid(glyph: Text, style: Style) | split(depth: Int, inner: Color, outer: Color)
+
+// The shaded glyphs tell surplus and missing metal apart where there's no color.
+fn Stack.cell(self, level: Int) -> Cell? {
+  metal = (@metal - 8 * level).clamp(0, 8)
+  wanted = (@wanted - 8 * level).clamp(0, 8)
+  match (metal, wanted) {
+    (0, 0) => none
+    (8, 8) => :solid("█", Style { color: @color, background: @color })
+    (8, 0) => :solid("▓", Style { color: surplus, background: surplus })
+    (0, 8) => :solid("░", Style { color: chalk_shadow, background: chalk_shadow })
+    (8, _) => :split(wanted, @color, surplus)
+    (0, _) => :split(wanted, chalk_shadow, dark)
+    _ if metal > 2 * wanted => :split(metal, surplus, dark)
+    _ if wanted - metal > 8 - wanted => :split(metal, @color, chalk_shadow)
+    else => :split(metal, @color, dark)
+  }
+}
+
+fn Cell.draw_upright(self, edit frame: Frame, column: Int, row: Int) {
+  match self {
+    :solid(glyph, style) => frame.put(column, row, glyph, style)
+    :split(depth, inner, outer) =>
+      frame.put(column, row, eighths[depth], Style { color: inner, background: outer })
+  }
+}
+
+// There are no glyphs that fill eighths from the top, so this reverses those that leave them empty.
+fn Cell.draw_hanging(self, edit frame: Frame, column: Int, row: Int) {
+  match self {
+    :solid(glyph, style) => frame.put(column, row, glyph, style)
+    :split(depth, inner, outer) => frame.put(column, row, eighths[8 - depth], Style {
+      color: inner,
+      background: outer,
+      reverse: true,
+    })
+  }
+}

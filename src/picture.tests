@@ -1,0 +1,41 @@
+import ./bar { stock }
+
+fn picture_of(order: Order, shape: Shape, face: Face) -> Picture {
+  Picture(order, shape, face, [palette.cold_iron; section_count])
+}
+
+fn rows_of(frame: Frame) -> List<Text> { frame.text().lines().map(line => "{line.trim_end()}") }
+
+test "a finished chisel tapers to its edge" {
+  var frame = Frame.new((40, 3))
+  picture_of(:chisel, pattern(:chisel), :flat).draw_from_side(edit frame, 0, 2, 3)
+  expect rows_of(frame) == [
+    "▂▂▂▂▂▂▂▂▃▃▃▃▃▃▃▃▂▂▂▁▁", "███████████████████████▇▆▅▅▄▃▂▂▁",
+    "████████████████████████████████▇▆▆▅▄▃▃▃",
+  ]
+}
+
+test "surplus and missing metal can be told apart without color" {
+  var frame = Frame.new((40, 5))
+  picture_of(:hook, stock, :flat).draw_from_side(edit frame, 0, 4, 5)
+  expect rows_of(frame)[2].ends_with("░░░░▆▆▆") and rows_of(frame)[3].contains("▓▓▓▓▓▓▓")
+}
+
+test "a piece that's too tall is cut off, and not drawn over what's above" {
+  var frame = Frame.new((40, 5))
+  picture_of(:hook, pattern(:hook), :flat).draw_from_side(edit frame, 0, 4, 2)
+  expect rows_of(frame)[..3].all(row => row.is_empty())
+}
+
+test "from above, a spoon's bowl reaches out on both sides" {
+  var frame = Frame.new((40, 6))
+  picture_of(:spoon, pattern(:spoon), :edge).draw_from_above(edit frame, 0, 0)
+  rows = rows_of(frame)
+  expect rows[0].trim() == "▁▁▁▁" and rows[5].trim() == "▇▇▇▇"
+}
+
+test "the gauge gives each section's distance from the pattern" {
+  var frame = Frame.new((40, 1))
+  picture_of(:chisel, stock, :flat).draw_gauge(edit frame, 0, 0)
+  expect rows_of(frame) == [" -2  -2  -3  -3  -2   0  +3  +6 +10 +13"]
+}
