@@ -1,0 +1,29 @@
+fn begun() -> App {
+  var app = App.new()
+  app.make_move(:strike)
+  app
+}
+
+test "the frame rate doesn't change the game" {
+  var smooth = begun(), jerky = begun()
+  for ms in 0..=2100 by 7 { smooth.catch_up(Duration.from_ms(ms)) }
+  for ms in 0..=2100 by 75 { jerky.catch_up(Duration.from_ms(ms)) }
+  expect smooth.job == jerky.job and smooth.job.clock == 2100ms
+}
+
+test "a swing isn't lost while the program is held up" {
+  var app = begun()
+  app.catch_up(1h)
+  expect app.job.clock == 100ms and app.job.helper.swing() is not none
+}
+
+test "a pause stops time and the smith alike" {
+  var app = begun()
+  app.toggle_pause()
+  app.catch_up(50ms)
+  app.make_move(:turn)
+  expect app.job == begun().job
+  app.toggle_pause()
+  app.catch_up(70ms)
+  expect app.job.clock == 20ms
+}

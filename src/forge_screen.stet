@@ -1,0 +1,108 @@
+// The screen on which a job is forged. The hammers stay in the middle, and the bar slides.
+import arrays
+import extra/tui { Frame, Style }
+import ./bar { Face, black_heat, degree }
+import ./job { Job }
+import ./palette { alarm, faint, ink, plain, strong }
+import ./picture { Picture, section_columns }
+
+// The first column of the section that's under the hammers.
+const middle = 38
+
+const bar_floor = 9
+const anvil_row = 10
+const above_row = 13
+const advice_row = 22
+
+const anvil = ["▝▀▀▀▀▀▜██████████▛▀▘", "     ▗▄▟████████▙▄▖"]
+
+const flames = [
+  "▲ ▴▲▴ ▲▴ ▴▲ ▲▴▲ ▴ ▲▴ ▲ ▴▲▴ ▲▴ ▴▲ ▲▴▲ ▴▲ ",
+  " ▴▲ ▴▲ ▴▲▴ ▲▴ ▴ ▲▴▲ ▴▲▴▲ ▴ ▴▲ ▲▴▲ ▴ ▲▴ ▲",
+]
+
+pub fn draw(edit frame: Frame, job: Job, is_paused: Bool) {
+  draw_header(edit frame, job)
+  frame.put(1, 2, "{measure(job.face)}, from the side", plain)
+  frame.put(1, above_row, "{measure(job.face.turned())}, from above", faint)
+
+  left = middle - job.at * section_columns
+  if job.is_in_fire() { draw_fire(edit frame, job, left) } else { draw_anvil(edit frame) }
+
+  draw_tongs(edit frame, left)
+  upper = picture_of(job, job.face)
+  upper.draw_from_side(edit frame, left, bar_floor, rows: 7)
+  upper.draw_gauge(edit frame, left, anvil_row, marked: job.at)
+
+  other = picture_of(job, job.face.turned())
+  other.draw_from_above(edit frame, left, above_row)
+  other.draw_gauge(edit frame, left, above_row + 6)
+
+  (text, style) = advice(job, is_paused)
+  frame.put(1, advice_row, text, style)
+}
+
+table measure(face: Face) -> Str {
+  :flat => "Thickness"
+  :edge => "Width"
+}
+
+fn picture_of(job: Job, face: Face) -> Picture {
+  Picture(job.order, job.bar.shape, face, arrays.map(job.bar.heat, heat => palette.glow(heat)))
+}
+
+fn draw_header(edit frame: Frame, job: Job) {
+  heat = job.bar.heat[job.at]
+  frame.put(1, 0, job.order.title, strong)
+  frame.put(14, 0, "Fit {job.order.fit(job.bar.shape)}%", plain)
+  frame.put(28, 0, "Heat {heat / (10 * degree) * 10}°C", plain)
+  frame.put(41, 0, "██", ink(palette.glow(heat)))
+  frame.put(50, 0, "Faults {job.faults}", plain)
+  frame.put(
+    70,
+    0,
+    "Time {minutes(job.time_left())}",
+    if job.time_left() <= 15s { alarm } else { plain },
+  )
+}
+
+pub fn minutes(time: Duration) -> Text {
+  seconds = time.round_up(1s).seconds()
+  "{seconds / 60}:{(seconds % 60).zero_pad(2)}"
+}
+
+fn draw_anvil(edit frame: Frame) {
+  for row, line in anvil {
+    frame.put(middle - 10, anvil_row + 1 + row, line, ink(:rgb(74, 78, 88)))
+  }
+}
+
+fn draw_fire(edit frame: Frame, job: Job, left: Int) {
+  flicker = job.clock / 150ms
+  frame.put(left, anvil_row + 1, flames[flicker % 2], ink(:rgb(255, 170, 40)))
+  frame.put(left, anvil_row + 2, flames[(flicker + 1) % 2], ink(:rgb(220, 60, 20)))
+}
+
+fn draw_tongs(edit frame: Frame, left: Int) {
+  frame.put(left - 12, bar_floor - 1, "━━━━━━━━┳━━━", faint)
+  frame.put(left - 12, bar_floor, "━━━━━━━━┻━━━", faint)
+}
+
+fn advice(job: Job, is_paused: Bool) -> (Text, Style) {
+  heat = job.bar.heat[job.at]
+  if is_paused {
+    ("Paused. Press P to go on.", strong)
+  } else if not job.has_begun() {
+    ("Slide a + under the hammers. The clock starts at your first blow.", plain)
+  } else if job.is_in_fire() {
+    ("In the fire for {job.fire_left.round_up(1s)}. Choose where to strike next.", strong)
+  } else if job.order.fit(job.bar.shape) == 100 {
+    ("It fits! Press Enter before another blow spoils it.", palette.good)
+  } else if heat <= black_heat {
+    ("The iron is black here, and won't move. Press F to reheat it.", alarm)
+  } else if heat <= 750 * degree {
+    ("The iron is dull, and moves very little. F reheats it.", strong)
+  } else {
+    (job.order.brief, faint)
+  }
+}
