@@ -2,6 +2,7 @@
 import arrays
 import extra/tui { Frame, Style }
 import ./bar { Face, black_heat, degree }
+import ./hammers
 import ./job { Job }
 import ./palette { alarm, faint, ink, plain, strong }
 import ./picture { Picture, section_columns }
@@ -10,8 +11,10 @@ import ./picture { Picture, section_columns }
 const middle = 38
 
 const bar_floor = 9
+const bar_rows = 7
 const anvil_row = 10
 const above_row = 13
+const beat_row = 20
 const advice_row = 22
 
 const anvil = ["▝▀▀▀▀▀▜██████████▛▀▘", "     ▗▄▟████████▙▄▖"]
@@ -31,13 +34,19 @@ pub fn draw(edit frame: Frame, job: Job, is_paused: Bool) {
 
   draw_tongs(edit frame, left)
   upper = picture_of(job, job.face)
-  upper.draw_from_side(edit frame, left, bar_floor, rows: 7)
+  upper.draw_from_side(edit frame, left, bar_floor, bar_rows)
   upper.draw_gauge(edit frame, left, anvil_row, marked: job.at)
 
   other = picture_of(job, job.face.turned())
   other.draw_from_above(edit frame, left, above_row)
   other.draw_gauge(edit frame, left, above_row + 6)
 
+  if not job.is_in_fire() {
+    standing = min(upper.metal[job.at].ceil_div(8), bar_rows)
+    hammers.draw(edit frame, job, middle, bar_floor - standing)
+  }
+
+  hammers.draw_beat(edit frame, job, beat_row)
   (text, style) = advice(job, is_paused)
   frame.put(1, advice_row, text, style)
 }
@@ -54,10 +63,9 @@ fn picture_of(job: Job, face: Face) -> Picture {
 fn draw_header(edit frame: Frame, job: Job) {
   heat = job.bar.heat[job.at]
   frame.put(1, 0, job.order.title, strong)
-  frame.put(14, 0, "Fit {job.order.fit(job.bar.shape)}%", plain)
-  frame.put(28, 0, "Heat {heat / (10 * degree) * 10}°C", plain)
-  frame.put(41, 0, "██", ink(palette.glow(heat)))
-  frame.put(50, 0, "Faults {job.faults}", plain)
+  frame.put(16, 0, "Fit {job.order.fit(job.bar.shape)}%", plain)
+  frame.put(32, 0, "Heat {heat / (10 * degree) * 10}°C", plain)
+  frame.put(53, 0, "Faults {job.faults}", plain)
   frame.put(
     70,
     0,
@@ -90,10 +98,15 @@ fn draw_tongs(edit frame: Frame, left: Int) {
 
 fn advice(job: Job, is_paused: Bool) -> (Text, Style) {
   heat = job.bar.heat[job.at]
+  news = if job.clock - job.last_impact_time < 1s { job.last_impact } else { none }
   if is_paused {
     ("Paused. Press P to go on.", strong)
   } else if not job.has_begun() {
     ("Slide a + under the hammers. The clock starts at your first blow.", plain)
+  } else if news is some(:out_of_turn) {
+    ("Out of turn! Let the sledge land, and then strike once.", alarm)
+  } else if news is some(:bare_anvil) {
+    ("The sledge rings on the bare anvil.", strong)
   } else if job.is_in_fire() {
     ("In the fire for {job.fire_left.round_up(1s)}. Choose where to strike next.", strong)
   } else if job.order.fit(job.bar.shape) == 100 {
@@ -102,6 +115,8 @@ fn advice(job: Job, is_paused: Bool) -> (Text, Style) {
     ("The iron is black here, and won't move. Press F to reheat it.", alarm)
   } else if heat <= 750 * degree {
     ("The iron is dull, and moves very little. F reheats it.", strong)
+  } else if job.helper.stance is :resting {
+    ("The helper is resting, and waits for your blow.", plain)
   } else {
     (job.order.brief, faint)
   }

@@ -68,3 +68,15 @@ test "the game waits while the terminal is too small to show it" {
   _ = game.press("q")
   expect game.session.has_quit()
 }
+
+test "a blow out of turn is called out" {
+  var game = at_the_anvil()
+  screen = game.press("  ")
+  expect screen.contains("Out of turn!") and screen.contains("Faults 1")
+}
+
+test "a swing is still shown after the bar has gone to the fire" {
+  var game = at_the_anvil()
+  expect game.press(" f").contains("SLEDGE: light")
+  expect game.wait(1s).contains("bare anvil")
+}

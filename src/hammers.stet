@@ -1,0 +1,133 @@
+// Draws the two hammers, and the track that shows whose beat it is.
+import extra/tui { Frame, Style }
+import ./helper { Swing, fall_time }
+import ./job { Impact, Job }
+import ./palette { alarm, faint, good, ink, plain, strong }
+import ./tempo { Pace }
+
+// How long a hammer stays on the bar, and how long its sparks fly.
+const contact_time = 120ms
+const spark_time = 360ms
+
+const highest_row = 2
+const wood = ink(:rgb(150, 105, 62))
+const steel = ink(:rgb(190, 196, 208))
+const idle_steel = ink(:rgb(100, 104, 114))
+
+const track_column = 23
+const track_length = 34
+
+table warning_style(pace: Pace) -> Style {
+  :slow   => good
+  :steady => strong
+  :quick  => alarm
+}
+
+// Blows land in the four columns from `column`, and a hammer that's on the bar is in `row`.
+pub fn draw(edit frame: Frame, job: Job, column: Int, row: Int) {
+  age = job.clock - job.last_impact_time
+  contact = if age < contact_time { job.last_impact } else { none }
+  if age < spark_time and job.last_impact is some(impact) {
+    draw_sparks(edit frame, impact, age, column, row)
+  }
+
+  if contact is some(:sledge(_, _)) and job.helper.swing() is none {
+    draw_sledge(edit frame, column, row, steel)
+  } else if job.helper.swing() is some(swing) {
+    draw_swing(edit frame, swing, column, row)
+  } else {
+    draw_sledge(edit frame, column + 12, highest_row + 2, idle_steel)
+  }
+
+  if contact is some(:hand(_)) {
+    draw_hand_hammer(edit frame, column + 1, row, steel)
+  } else {
+    draw_hand_hammer(
+      edit frame,
+      column - 8,
+      highest_row + 2,
+      if job.can_strike() { steel } else { idle_steel },
+    )
+  }
+}
+
+// The sledge comes over from the helper's side, hangs above the spot, and falls.
+fn draw_swing(edit frame: Frame, swing: Swing, column: Int, bar_row: Int) {
+  left = swing.time_left()
+  (aside, row) = if left <= fall_time {
+    (0, bar_row - ((bar_row - highest_row) * left.ms()).ceil_div(fall_time.ms()))
+  } else {
+    lift_time = (swing.pace.beat - fall_time).ms()
+    to_go = max(lift_time - 2 * swing.aloft.ms(), 0)
+    (12 * to_go / lift_time, highest_row + 2 * to_go / lift_time)
+  }
+
+  draw_sledge(edit frame, column + aside, row, steel)
+  frame.put(column + aside + 6, row - 1, swing.pace.weight, warning_style(swing.pace))
+}
+
+fn draw_sledge(edit frame: Frame, column: Int, row: Int, head: Style) {
+  frame.put(column, row - 1, "▟██▙", head)
+  frame.put(column, row, "████", head)
+  frame.put(column + 4, row, "▀".repeat(18), wood)
+}
+
+fn draw_hand_hammer(edit frame: Frame, column: Int, row: Int, head: Style) {
+  frame.put(column - 8, row, "━".repeat(8), wood)
+  frame.put(column, row, "██", head)
+}
+
+// The more metal a blow moves, the more sparks it throws.
+fn draw_sparks(edit frame: Frame, impact: Impact, age: Duration, column: Int, row: Int) {
+  moved = match impact {
+    :hand(units) | :sledge(_, units) => units
+    :bare_anvil | :out_of_turn => 0
+  }
+
+  step = age / 60ms + 1
+  (glyph, style) = if step <= 3 { ("*", strong) } else { ("·", ink(:rgb(238, 94, 18))) }
+  for spark in 0..moved {
+    reach = step * (1 + spark / 2 % 3) + spark / 2
+    height = min(step * (1 + spark % 3) / 3, row - 1)
+    frame.put(
+      if spark % 2 == 0 { column + 3 + reach } else { column - reach },
+      row - height,
+      glyph,
+      style,
+    )
+  }
+}
+
+// A ball crosses from one striker to the other in each beat. Below it is the helper's pace.
+pub fn draw_beat(edit frame: Frame, job: Job, row: Int) {
+  helper = job.helper
+  frame.put(
+    track_column - 7,
+    row,
+    " YOU ",
+    if job.can_strike() { Style { ..good, reverse: true } } else { faint },
+  )
+  frame.put(track_column - 1, row, "┣{"─".repeat(track_length)}┫", faint)
+
+  sledge_column = track_column + track_length + 2
+  if helper.swing() is some(swing) {
+    style = warning_style(swing.pace)
+    crossed = track_length * swing.aloft.ms() / swing.pace.beat.ms()
+    frame.put(track_column, row, "{"━".repeat(crossed)}●", style)
+    frame.put(sledge_column, row, " SLEDGE: {swing.pace.weight} ", Style { ..style, reverse: true })
+  } else {
+    to_cross = if helper.stance is :waiting(waited) {
+      track_length - 1 - track_length * waited.ms() / helper.pace().beat.ms()
+    } else {
+      0
+    }
+
+    frame.put(track_column + to_cross, row, "●", plain)
+    frame.put(sledge_column, row, " SLEDGE ", faint)
+  }
+
+  for pace in Pace.all {
+    style = if pace == helper.pace() { warning_style(pace) } else { faint }
+    frame.put(track_column - 7 + 18 * Int(pace), row + 1, "{pace.name}, {pace.weight}", style)
+  }
+}

@@ -1,0 +1,44 @@
+const column = 38
+const bar_row = 7
+
+fn drawn(job: Job) -> List<Text> {
+  var frame = Frame.new((80, 12))
+  draw(edit frame, job, column, bar_row)
+  draw_beat(edit frame, job, 10)
+  frame.text().lines().map(line => "{line}")
+}
+
+fn sledge_row(job: Job) -> Int? { drawn(job).find_where(line => line.contains("████▀")) }
+
+test "the sledge rises, and only reaches the bar as it lands" {
+  var job = Job.new(:chisel), rows = List<Int?>()
+  job.make_move(:strike)
+  while job.helper.swing() is not none {
+    rows.push(sledge_row(job))
+    job.advance()
+  }
+
+  rows.dedup()
+  expect rows == [4, 3, 2, 3, 4, 5, 6]
+  expect sledge_row(job) == bar_row and drawn(job).any(line => line.contains("*"))
+}
+
+test "each swing's weight is on the screen for all of its beat, at every pace" {
+  var job = Job.new(:chisel), seen = Set<Text>()
+  for _ in 0..800 {
+    is_due = job.clock - job.last_impact_time >= 300ms or not job.has_begun()
+    if is_due and job.can_strike() { job.make_move(:strike) }
+    lines = drawn(job)
+    if job.helper.swing() is some(swing) {
+      expect lines[10].contains("SLEDGE: {swing.pace.weight}")
+      expect lines[..bar_row].any(line => line.contains(swing.pace.weight))
+      seen.add(swing.pace.weight)
+    } else {
+      expect not lines[10].contains("SLEDGE:")
+    }
+
+    job.advance()
+  }
+
+  expect seen.size == 3
+}
