@@ -14,6 +14,14 @@ pub type App {
 
 pub fn App.new() -> App { App { job: Job.new(:chisel) } }
 
+pub type Screen = forge | score
+
+pub fn App.screen(self) -> Screen {
+  if @job.is_over() { :score } else { :forge }
+}
+
+pub fn App.try_again(edit self) { @job = Job.new(@job.order) }
+
 pub fn App.toggle_pause(edit self) { @is_paused = not @is_paused }
 
 pub fn App.make_move(edit self, move: Move) {

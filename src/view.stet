@@ -1,10 +1,11 @@
 // Which screen is shown, and what each key does.
 import extra/term_ui as ui
 import extra/tui { Frame, Key }
-import ./app { App }
+import ./app { App, Screen }
 import ./forge_screen
 import ./job { Move }
 import ./palette
+import ./score_screen
 
 // Every screen is drawn at this size, in the middle of the terminal.
 const stage_columns = 80
@@ -22,7 +23,10 @@ table move_for(key: Key) -> Move? {
   else                                     => none
 }
 
-const forge_keys = "←→ slide  ↑↓ turn  Space strike  F reheat  Enter hand in  P pause  Q quit"
+table key_help(screen: Screen) -> Str {
+  :forge => "←→ slide  ↑↓ turn  Space strike  F reheat  Enter hand in  P pause  Q quit"
+  :score => "R forge it again  Q quit"
+}
 
 pub fn show(edit app: App) {
   ui.with_size((columns, rows) => {
@@ -50,15 +54,25 @@ fn without_case(key: Key) -> Key {
 
 fn press(edit app: App, key: Key) {
   app.catch_up(ui.elapsed())
-  if key is :char('p') { app.toggle_pause() }
-  if move_for(key) is some(move) { app.make_move(move) }
+  match (app.screen(), key) {
+    (:forge, :char('p')) => app.toggle_pause()
+    (:forge, _) => if move_for(key) is some(move) { app.make_move(move) }
+
+    // The forge's keys do nothing here, since time may run out in the middle of a flurry.
+    (:score, :char('r')) => app.try_again()
+    (:score, _) => {}
+  }
 }
 
 fn draw(edit frame: Frame, app: App) {
   var stage = Frame.new((stage_columns, stage_rows))
   darken(edit stage)
-  forge_screen.draw(edit stage, app.job, app.is_paused)
-  stage.put(1, stage_rows - 1, forge_keys, palette.faint)
+  match app.screen() {
+    :forge => forge_screen.draw(edit stage, app.job, app.is_paused)
+    :score => score_screen.draw(edit stage, app.job)
+  }
+
+  stage.put(1, stage_rows - 1, key_help(app.screen()), palette.faint)
 
   darken(edit frame)
   frame.put_frame(

@@ -80,3 +80,32 @@ test "a swing is still shown after the bar has gone to the fire" {
   expect game.press(" f").contains("SLEDGE: light")
   expect game.wait(1s).contains("bare anvil")
 }
+
+// Returns the words on the line that has this text.
+fn line_with(screen: Str, text: Str) -> Text {
+  line = screen.lines().first_where(line => line.contains(text)) else panic("no {text} in {screen}")
+  line[line.find_bytes(text) else 0..].words().list().join(" ")
+}
+
+test "Enter lays the piece over its pattern, and scores it" {
+  var game = at_the_anvil()
+  _ = game.press("hhhh  ")
+  _ = game.wait(3s)
+  screen = game.press("\r")
+  expect screen.contains("Chisel: handed in") and screen.contains("Over its pattern")
+
+  // Blows of 2, 4 and 4 on the tip put right 4 of the 49 units that a new bar is out by.
+  expect line_with(screen, "Fit") == "Fit 8% 80"
+  expect line_with(screen, "87s") == "87s to spare 20"
+  expect line_with(screen, "1 fault") == "1 fault -5"
+  expect line_with(screen, "Score") == "Score 95"
+}
+
+test "when time is up, the score stays through a flurry of keys, until R starts again" {
+  var game = at_the_anvil()
+  _ = game.press(" ")
+  expect game.wait(90s).contains("Chisel: time is up")
+  expect game.press(" fp\r{left}{up} ").contains("Chisel: time is up")
+  _ = game.press("r")
+  expect game.app.job == job.Job.new(:chisel) and not game.app.is_paused
+}

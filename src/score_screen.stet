@@ -1,0 +1,47 @@
+// The finished piece, laid over its pattern, and what it has earned.
+import extra/tui { Frame }
+import ./bar { section_count }
+import ./job { Job }
+import ./palette { cold_iron, faint, plain, strong }
+import ./picture { Picture }
+import ./score { score_of, verdict }
+
+const piece_column = 3
+const sum_column = 50
+
+pub fn draw(edit frame: Frame, job: Job) {
+  ending = if job.is_handed_in { "handed in" } else { "time is up" }
+  frame.put(1, 0, "{job.order.title}: {ending}", strong)
+
+  colors = [cold_iron; section_count]
+  side = Picture(job.order, job.bar.shape, :flat, colors)
+  frame.put(1, 2, "Over its pattern, from the side", faint)
+  side.draw_from_side(edit frame, piece_column, floor: 8, rows: 6)
+  side.draw_gauge(edit frame, piece_column, 9)
+
+  above = Picture(job.order, job.bar.shape, :edge, colors)
+  frame.put(1, 11, "And from above", faint)
+  above.draw_from_above(edit frame, piece_column, top: 12)
+  above.draw_gauge(edit frame, piece_column, 18)
+
+  fit = job.order.fit(job.bar.shape)
+  earned = score_of(job)
+  frame.put(sum_column, 6, sum_line("Fit {fit}%", earned.for_fit), plain)
+  frame.put(
+    sum_column,
+    7,
+    sum_line("{job.time_left().seconds()}s to spare", earned.for_time),
+    plain,
+  )
+  frame.put(
+    sum_column,
+    8,
+    sum_line(job.faults.with_noun("fault", "faults"), earned.for_faults),
+    plain,
+  )
+  frame.put(sum_column, 9, "─".repeat(26), faint)
+  frame.put(sum_column, 10, sum_line("Score", earned.total()), strong)
+  frame.put(1, 21, verdict(fit), plain)
+}
+
+fn sum_line(label: Str, points: Int) -> Text { label.pad_end(18) + "{points}".pad_start(8) }
