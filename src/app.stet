@@ -1,5 +1,7 @@
 // The game's state, and how it follows the real clock. This module knows nothing about drawing.
 import ./job { Job, Move }
+import ./order { Order }
+import ./score { score_of }
 import ./ticks { tick }
 
 // If the program is held up for longer than this, the game waits for it. Otherwise a whole swing
@@ -7,25 +9,39 @@ import ./ticks { tick }
 const longest_step = 100ms
 
 pub type App {
-  pub readonly job: Job,
+  pub readonly job: Job,  // In the order book, this is a new job for the order that's selected.
   pub readonly is_paused: Bool = false,
+  pub readonly best_scores: Map<Order, Int> = Map(),
+  is_choosing: Bool = true,
   played_to: Duration = 0s,  // the real time that the job has been brought up to
 }
 
 pub fn App.new() -> App { App { job: Job.new(:chisel) } }
 
-pub type Screen = forge | score
+pub type Screen = orders | forge | score
 
 pub fn App.screen(self) -> Screen {
-  if @job.is_over() { :score } else { :forge }
+  if @is_choosing { :orders } else if @job.is_over() { :score } else { :forge }
 }
 
-pub fn App.try_again(edit self) { @job = Job.new(@job.order) }
+// Opens the order book, with the selection moved on by this many orders.
+pub fn App.choose(edit self, step: Int) {
+  @job = Job.new(Order.all[(Int(@job.order) + step).floor_mod(Order.all.size)])
+  @is_choosing = true
+}
+
+// Takes a new bar to the anvil.
+pub fn App.start(edit self) {
+  @job = Job.new(@job.order)
+  @is_choosing = false
+}
 
 pub fn App.toggle_pause(edit self) { @is_paused = not @is_paused }
 
 pub fn App.make_move(edit self, move: Move) {
-  if not @is_paused { @job.make_move(move) }
+  if @is_paused { return }
+  @job.make_move(move)
+  @keep_best_score()
 }
 
 // `now` is how long the program has been running.
@@ -38,4 +54,13 @@ pub fn App.catch_up(edit self, now: Duration) {
     @played_to += tick
     if not @is_paused { @job.advance() }
   }
+
+  @keep_best_score()
+}
+
+fn App.keep_best_score(edit self) {
+  if not @job.is_over() { return }
+  points = score_of(@job).total()
+  edit best = @best_scores.get_or_insert(@job.order, points)
+  best = max(best, points)
 }

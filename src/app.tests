@@ -1,5 +1,6 @@
 fn begun() -> App {
   var app = App.new()
+  app.start()
   app.make_move(:strike)
   app
 }
@@ -26,4 +27,21 @@ test "a pause stops time and the smith alike" {
   app.toggle_pause()
   app.catch_up(70ms)
   expect app.job.clock == 20ms
+}
+
+test "each order keeps its best score, whether it was handed in or ran out of time" {
+  var app = App.new()
+  app.start()
+  for _ in 0..4 { app.make_move(:slide_left) }
+  app.make_move(:strike)
+  for step in 1..=900 { app.catch_up(100ms * step) }
+  best = score_of(app.job).total()
+  expect app.screen() is :score and best > 0
+
+  app.start()
+  app.make_move(:hand_in)
+  app.choose(1)
+  app.start()
+  app.make_move(:hand_in)
+  expect app.best_scores == Map.of_pairs([(Order.chisel, best), (Order.spoon, 0)])
 }

@@ -4,6 +4,7 @@ import extra/tui { Frame, Key }
 import ./app { App, Screen }
 import ./forge_screen
 import ./job { Move }
+import ./order_screen
 import ./palette
 import ./score_screen
 
@@ -24,8 +25,9 @@ table move_for(key: Key) -> Move? {
 }
 
 table key_help(screen: Screen) -> Str {
-  :forge => "←→ slide  ↑↓ turn  Space strike  F reheat  Enter hand in  P pause  Q quit"
-  :score => "R forge it again  Q quit"
+  :orders => "↑↓ choose  Enter take the order  Q quit"
+  :forge  => "←→ slide  ↑↓ turn  Space strike  F reheat  Enter hand in  P pause  Q quit"
+  :score  => "R forge it again  N next order  Q quit"
 }
 
 pub fn show(edit app: App) {
@@ -55,11 +57,17 @@ fn without_case(key: Key) -> Key {
 fn press(edit app: App, key: Key) {
   app.catch_up(ui.elapsed())
   match (app.screen(), key) {
+    (:orders, :up | :char('k')) => app.choose(-1)
+    (:orders, :down | :char('j')) => app.choose(1)
+    (:orders, :enter) => app.start()
+    (:orders, _) => {}
+
     (:forge, :char('p')) => app.toggle_pause()
     (:forge, _) => if move_for(key) is some(move) { app.make_move(move) }
 
     // The forge's keys do nothing here, since time may run out in the middle of a flurry.
-    (:score, :char('r')) => app.try_again()
+    (:score, :char('r')) => app.start()
+    (:score, :char('n')) => app.choose(1)
     (:score, _) => {}
   }
 }
@@ -68,6 +76,7 @@ fn draw(edit frame: Frame, app: App) {
   var stage = Frame.new((stage_columns, stage_rows))
   darken(edit stage)
   match app.screen() {
+    :orders => order_screen.draw(edit stage, app)
     :forge => forge_screen.draw(edit stage, app.job, app.is_paused)
     :score => score_screen.draw(edit stage, app.job)
   }

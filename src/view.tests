@@ -28,9 +28,10 @@ fn Game.wait(edit self, time: Duration) -> Text {
   @screen()
 }
 
-fn at_the_anvil(size: (Int, Int) = (80, 24)) -> Game {
-  var game = Game.new(size)
+fn at_the_anvil() -> Game {
+  var game = Game.new()
   _ = game.screen()
+  _ = game.press("\r")
   game
 }
 
@@ -108,4 +109,39 @@ test "when time is up, the score stays through a flurry of keys, until R starts 
   expect game.press(" fp\r{left}{up} ").contains("Chisel: time is up")
   _ = game.press("r")
   expect game.app.job == job.Job.new(:chisel) and not game.app.is_paused
+}
+
+test "an order is chosen from the book, which then lists its score" {
+  var game = Game.new()
+  expect line_with(game.screen(), "Hook").starts_with("Hook 2:30 -")
+  expect game.press(up).contains("heap up a barb")
+  expect line_with(game.press("\r"), "Hook") == "Hook Fit 0% Heat 1200°C Faults 0 Time 2:30"
+  expect line_with(game.press("\rn"), "Hook").starts_with("Hook 2:30 0")
+  expect game.app.job.order == :chisel
+}
+
+type Step = slide_left | slide_right | turn | strike | reheat | enter | pause | again | next | wait
+
+table keys_for(step: Step) -> Str {
+  :slide_left  => "h"
+  :slide_right => "l"
+  :turn        => "j"
+  :strike      => " "
+  :reheat      => "f"
+  :enter       => "\r"
+  :pause       => "p"
+  :again       => "r"
+  :next        => "n"
+  :wait        => ""
+}
+
+test "whatever is pressed, the screen shows the keys that work on it" (steps: [Step; 24]) {
+  var game = Game.new((101, 31))
+  _ = game.screen()
+  _ = game.press("\r")
+  for step in steps {
+    screen = if step is :wait { game.wait(400ms) } else { game.press(keys_for(step)) }
+    expect screen.contains(key_help(game.app.screen()))
+    expect game.app.screen() is :forge or not game.app.is_paused
+  }
 }
