@@ -2,7 +2,7 @@
 
 ## Open questions about the spec
 - **Does a quick pace mean hard blows or light ones?** The spec doesn't say. Here quicker is harder, so rough work is hurried and finishing is calm.
-- **Is the hook bent?** The spec only has blows that squeeze, so nothing bends. The hook is a latch hook, with a thin shank and a tall barb.
+- **Is the hook bent?** The spec only has blows that squeeze, so nothing bends. The hook is a thin strap, whose tip is heaped up until it stands tall.
 - **What does time cost?** Each order has a deadline, and the time that's left earns points.
 
 ## Rules that must always hold

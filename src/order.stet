@@ -4,7 +4,7 @@ import ./bar { Face, Section, Shape, section_count, stock }
 pub table Order | title: Str | time_allowed: Duration | brief: Str {
   chisel        | "Chisel"   | 90s                    | "Draw the tip down to a wide, thin edge."
   spoon         | "Spoon"    | 150s                   | "Narrow the neck, and spread the bowl."
-  hook          | "Hook"     | 150s                   | "Flatten the shank, and heap up a barb."
+  hook          | "Hook"     | 150s                   | "Flatten the shank, and heap up the tip."
 }
 
 // Blows spread metal both ways, so carrying it twice as far takes four times the work. A pattern
@@ -19,8 +19,8 @@ pub table pattern(order: Order) -> Shape {
     width: [20, 17, 13, 10, 9, 12, 26, 34, 32, 18],
   }
   :hook   => Shape {
-    thickness: [17, 16, 12, 10, 9, 8, 8, 10, 36, 22],
-    width: [18, 18, 19, 19, 19, 18, 16, 14, 16, 15],
+    thickness: [18, 17, 13, 10, 9, 8, 8, 9, 15, 35],
+    width: [18, 19, 21, 22, 22, 21, 18, 13, 10, 14],
   }
 }
 

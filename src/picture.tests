@@ -18,7 +18,7 @@ test "a finished chisel tapers to its edge" {
 test "surplus and missing metal can be told apart without color" {
   var frame = Frame.new((40, 5))
   picture_of(:hook, stock, :flat).draw_from_side(edit frame, 0, 4, 5)
-  expect rows_of(frame)[2].ends_with("░░░░▆▆▆") and rows_of(frame)[3].contains("▓▓▓▓▓▓▓")
+  expect rows_of(frame)[2].ends_with("░░░░") and rows_of(frame)[3].contains("▓▓▓▓▓▓▓")
 }
 
 test "a piece that's too tall is cut off, and not drawn over what's above" {

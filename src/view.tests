@@ -114,7 +114,7 @@ test "when time is up, the score stays through a flurry of keys, until R starts 
 test "an order is chosen from the book, which then lists its score" {
   var game = Game.new()
   expect line_with(game.screen(), "Hook").starts_with("Hook 2:30 -")
-  expect game.press(up).contains("heap up a barb")
+  expect game.press(up).contains("heap up the tip")
   expect line_with(game.press("\r"), "Hook") == "Hook Fit 0% Heat 1200°C Faults 0 Time 2:30"
   expect line_with(game.press("\rn"), "Hook").starts_with("Hook 2:30 0")
   expect game.app.job.order == :chisel
