@@ -1,8 +1,8 @@
 // One order being forged: what the smith can do, and what time does.
 import ./bar { Bar, Face, Section, Units, reheat_time, section_count }
-import ./helper { Helper }
+import ./helper { Helper, Swing }
 import ./order { Order }
-import ./tempo { Pace, hand_force }
+import ./tempo { Pace, hand_force, pace_of }
 import ./ticks { tick }
 
 // Sliding the bar left brings its tip toward the hammers.
@@ -45,6 +45,13 @@ spec fn Job.is_struck_from(self, before: Job, force: bar.Force) -> Bool {
     == max(height - bar.flow(force, before.bar.heat[before.at]), bar.thinnest)
 }
 
+// A new swing has its whole beat to go, at the pace of the smith's blows.
+spec fn Job.starts_swings_afresh(self, before: Job) -> Bool {
+  before.helper.swing() is not none
+    or @helper.swing() is none
+    or @helper.swing() == Swing { pace: pace_of(@helper.blows), aloft: 0s }
+}
+
 pub fn Job.make_move(edit self, move: Move) {
   spec before = old self
   claim @bar.heat == before.bar.heat and @clock == before.clock
@@ -60,6 +67,11 @@ pub fn Job.make_move(edit self, move: Move) {
 
   // Nothing that the smith does alters a swing that's being shown.
   claim if before.helper.swing() is some(swing) { @helper.swing() == swing }
+  claim @starts_swings_afresh(before)
+
+  // The smith gets one blow between two of the sledge's.
+  claim if before.helper.has_smith_struck { @bar == before.bar and @helper.has_smith_struck }
+  claim if @bar != before.bar { @helper.has_smith_struck }
 
   if @is_over() { return }
   match move {
@@ -89,6 +101,15 @@ pub fn Job.advance(edit self) {
   spec is_running = before.has_begun() and not before.is_over()
   claim if is_running { @clock == before.clock + tick } else { self == before }
   claim @helper.blows == before.helper.blows
+
+  // A swing keeps time with the clock, and only its landing gives the smith another turn.
+  claim @starts_swings_afresh(before)
+  claim if is_running
+      and before.helper.swing() is some(swing)
+      and swing.aloft + tick < swing.pace.beat {
+    @helper.swing() == Swing { ..swing, aloft: swing.aloft + tick }
+      and @helper.has_smith_struck == before.helper.has_smith_struck
+  }
 
   // Only the fire heats the bar.
   claim if not before.is_in_fire() {
