@@ -1,5 +1,4 @@
 // The screen on which a job is forged. The hammers stay in the middle, and the bar slides.
-import arrays
 import extra/tui { Frame, Style }
 import ./bar { Face, black_heat, degree }
 import ./hammers
@@ -57,7 +56,9 @@ table measure(face: Face) -> Str {
 }
 
 fn picture_of(job: Job, face: Face) -> Picture {
-  Picture(job.order, job.bar.shape, face, arrays.map(job.bar.heat, heat => palette.glow(heat)))
+  var colors = [palette.cold_iron; bar.section_count]
+  for at, heat in job.bar.heat { colors[at] = palette.glow(heat) }
+  Picture(job.order, job.bar.shape, face, colors)
 }
 
 fn draw_header(edit frame: Frame, job: Job) {
