@@ -72,6 +72,12 @@ pub fn flow(force: Force, heat: Heat) -> Units {
   claim result <= force
   claim (result == 0) == (heat <= black_heat)
 
+  // It's the force's share for how far the heat is from black to the fire's, rounded up.
+  spec range = fire_heat - black_heat
+  claim if heat > black_heat {
+    (result - 1) * range < force * (heat - black_heat) <= result * range
+  }
+
   if heat <= black_heat { return 0 }
   (force * (heat - black_heat)).ceil_div(fire_heat - black_heat)
 }
@@ -82,11 +88,50 @@ pub proof fn harder_or_hotter_never_moves_less(light: Force, hard: Force, cool: 
   claim flow(light, cool) <= flow(hard, hot)
 }
 
+// What a blow that moves this many units adds to the height of a section, on the face that's up.
+spec fn rise(section: Int, struck: Int, units: Int) -> Int {
+  along = units - units / 3
+  if section == struck {
+    -units
+  } else if (section - struck).abs() > 1 {
+    0
+  } else if struck == 0 or struck == section_count - 1 {
+    along
+  } else if section > struck {
+    along.ceil_div(2)
+  } else {
+    along / 2
+  }
+}
+
+// Whether this is what one blow makes of the bar `before`, in every section and on both faces.
+pub spec fn Shape.is_struck_from(self, before: Bar, at: Section, face: Face, force: Force) -> Bool {
+  was = before.shape
+  height = if face is :flat { was.thickness[at] } else { was.width[at] }
+  units = min(flow(force, before.heat[at]), height - thinnest)
+  every section in 0..section_count {
+    up = rise(section, at, units)
+    sideways = if section == at { units / 3 } else { 0 }
+    @thickness[section] == was.thickness[section] + if face is :flat { up } else { sideways }
+      and @width[section] == was.width[section] + if face is :edge { up } else { sideways }
+  }
+}
+
+// Whether only this section and its neighbors differ from `before`.
+pub spec fn Shape.differs_only_near(self, before: Shape, at: Section) -> Bool {
+  every other in 0..section_count {
+    if (other - at).abs() > 1 {
+      @thickness[other] == before.thickness[other] and @width[other] == before.width[other]
+    }
+  }
+}
+
 // Lands a blow on one section, and returns how many units it moved.
 pub fn Bar.strike(edit self, at: Section, face: Face, force: Force) -> Units {
   spec before = old @shape
   claim result == min(flow(force, @heat[at]), before.heights(face)[at] - thinnest)
   claim @shape.heights(face)[at] == before.heights(face)[at] - result
+  claim @shape.is_struck_from(old self, at, face, force)
   claim @heat == old @heat
 
   // A blow that moves anything sends some of it out of the section, and only next door.
@@ -95,12 +140,7 @@ pub fn Bar.strike(edit self, at: Section, face: Face, force: Force) -> Units {
     if (other - at).abs() == 1 { @shape.metal_at(other) >= before.metal_at(other) }
   }
 
-  claim every other in 0..section_count {
-    if (other - at).abs() > 1 {
-      @shape.thickness[other] == before.thickness[other]
-        and @shape.width[other] == before.width[other]
-    }
-  }
+  claim @shape.differs_only_near(before, at)
 
   moved = min(flow(force, @heat[at]), @shape.heights(face)[at] - thinnest)
   match face {

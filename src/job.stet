@@ -38,11 +38,16 @@ pub fn Job.can_strike(self) -> Bool {
   not @is_over() and not @is_in_fire() and @helper.is_smiths_turn()
 }
 
-// Whether the spot that was under the hammers has given way to one blow of this force.
+// Whether the whole bar is as one blow of this force leaves it, on the spot under the hammers.
 spec fn Job.is_struck_from(self, before: Job, force: bar.Force) -> Bool {
-  height = before.bar.shape.heights(before.face)[before.at]
-  @bar.shape.heights(before.face)[before.at]
-    == max(height - bar.flow(force, before.bar.heat[before.at]), bar.thinnest)
+  @bar.shape.is_struck_from(before.bar, before.at, before.face, force)
+}
+
+// Whether the metal that's away from the hammers has stayed put, and all of it if the spot was
+// black.
+spec fn Job.spares_far_and_cold_metal(self, before: Job) -> Bool {
+  @bar.shape.differs_only_near(before.bar.shape, before.at)
+    and (before.bar.heat[before.at] > bar.black_heat or @bar.shape == before.bar.shape)
 }
 
 // A new swing has its whole beat to go, at the pace of the smith's blows.
@@ -55,6 +60,7 @@ spec fn Job.starts_swings_afresh(self, before: Job) -> Bool {
 pub fn Job.make_move(edit self, move: Move) {
   spec before = old self
   claim @bar.heat == before.bar.heat and @clock == before.clock
+  claim @spares_far_and_cold_metal(before)
 
   // A blow in turn is all that moves metal, and all that the helper notices.
   claim if move is :strike and before.can_strike() {
@@ -125,6 +131,8 @@ pub fn Job.advance(edit self) {
   } else {
     @bar.shape == before.bar.shape
   }
+
+  claim @spares_far_and_cold_metal(before)
 
   if not @has_begun() or @is_over() { return }
   @clock += tick
