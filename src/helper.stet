@@ -1,5 +1,5 @@
-// The helper, who swings the sledge on the beats between the smith's blows. This module never sees
-// the bar, so only those blows can set the tempo.
+// The helper, who swings the sledge on the beats between the smith's blows. This module is only
+// told whether the bar is on the anvil, so only those blows can set the tempo.
 import ./tempo { Pace, pace_of }
 import ./ticks { tick }
 
@@ -40,10 +40,49 @@ pub fn Helper.is_smiths_turn(self) -> Bool {
   not @has_smith_struck and not is_falling
 }
 
+// Whether this is the helper `before`, just after hearing a blow.
+pub spec fn Helper.is_blow_after(self, before: Helper, now: Duration) -> Bool {
+  @blows == before.blows + [now] and @has_smith_struck and match before.stance {
+    :swinging(_) => @stance == before.stance
+    :resting | :waiting(_) => @stance == :swinging(Swing { pace: pace_of(@blows), aloft: 0s })
+  }
+}
+
+// Whether this is the helper `before`, one tick later. A beat after the sledge has landed, the
+// helper swings again if the bar is there and the smith has struck within five beats.
+pub spec fn Helper.is_tick_after(self, before: Helper, now: Duration, has_bar: Bool) -> Bool {
+  pace = pace_of(before.blows)
+  is_wanted = has_bar and before.blows.last() is some(last) and now - last < pace.beat * 5
+  @blows == before.blows and match before.stance {
+    :swinging(swing) if swing.aloft + tick < swing.pace.beat => @stance
+        == :swinging(Swing { pace: swing.pace, aloft: swing.aloft + tick })
+      and @has_smith_struck == before.has_smith_struck
+    :swinging(_) => @stance == :waiting(0s)
+    :waiting(waited) if waited + tick < pace.beat => @stance == :waiting(waited + tick)
+    :waiting(_) if is_wanted =>
+      @stance == :swinging(Swing { pace, aloft: 0s }) and not @has_smith_struck
+    :waiting(_) | :resting => @stance is :resting
+  }
+}
+
+// Those two leave nothing open, so code that's proved to follow them can't let anything else in.
+pub proof fn only_blows_time_and_the_fire_steer_the_helper(
+  before: Helper,
+  now: Duration,
+  has_bar: Bool,
+  a: Helper,
+  b: Helper,
+) {
+  claim if a.is_blow_after(before, now) and b.is_blow_after(before, now) { a == b }
+  claim if a.is_tick_after(before, now, has_bar) and b.is_tick_after(before, now, has_bar) {
+    a == b
+  }
+}
+
 // The smith strikes. That starts a swing, unless the blow is late and one has already begun.
 pub fn Helper.hear_blow(edit self, now: Duration) {
   proved require @is_smiths_turn()
-  claim @blows == old @blows + [now] and @has_smith_struck
+  claim @is_blow_after(old self, now)
   claim @swing() == ((old self).swing() else Swing { pace: pace_of(@blows), aloft: 0s })
 
   @blows.push(now)
@@ -53,7 +92,7 @@ pub fn Helper.hear_blow(edit self, now: Duration) {
 
 // One tick goes by. Returns the pace of the swing that lands in it, if one does.
 pub fn Helper.advance(edit self, now: Duration, has_bar: Bool) -> Pace? {
-  claim @blows == old @blows
+  claim @is_tick_after(old self, now, has_bar)
   claim @has_smith_struck == (old @has_smith_struck and result is none)
 
   // Only a swing that has been up for its whole beat lands, and nothing hurries or alters one.

@@ -65,7 +65,7 @@ pub fn Job.make_move(edit self, move: Move) {
   // A blow in turn is all that moves metal, and all that the helper notices.
   claim if move is :strike and before.can_strike() {
     @is_struck_from(before, hand_force)
-      and @helper.blows == before.helper.blows + [@clock]
+      and @helper.is_blow_after(before.helper, @clock)
       and not @can_strike()
   } else {
     @bar == before.bar and @helper == before.helper
@@ -107,6 +107,11 @@ pub fn Job.advance(edit self) {
   spec is_running = before.has_begun() and not before.is_over()
   claim if is_running { @clock == before.clock + tick } else { self == before }
   claim @helper.blows == before.helper.blows
+
+  // The helper knows nothing of the job but its clock, and whether the bar is in the fire.
+  claim if is_running {
+    @helper.is_tick_after(before.helper, @clock, has_bar: not before.is_in_fire())
+  }
 
   // A swing keeps time with the clock, and only its landing gives the smith another turn.
   claim @starts_swings_afresh(before)

@@ -59,6 +59,20 @@ test "reheating takes five seconds, in which no blow reaches the bar" {
   expect job.bar.heat.all(heat => heat == fire_heat)
 }
 
+test "faults, slides and turns don't change when or how the helper swings" {
+  var calm = begun(), flustered = begun()
+  for _ in 0..25 { flustered.make_move(:strike) }
+  expect flustered.faults == 25
+  for _ in 0..7s / tick {
+    flustered.make_move(if flustered.at > 0 { Move.slide_right } else { Move.turn })
+    calm.advance()
+    flustered.advance()
+    expect flustered.helper == calm.helper
+  }
+
+  expect calm.last_impact_time == 4500ms and calm.helper.stance is :resting
+}
+
 test "the job ends when its time is up" {
   var job = begun()
   job.wait(job.order.time_allowed - tick)

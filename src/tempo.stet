@@ -13,6 +13,11 @@ pub table Pace | beat: Duration | force: Force | weight: Str {
 // Takes the times of the smith's blows, oldest first, and returns the pace that's nearest to that
 // of the last three. They span four beats.
 pub fn pace_of(blows: [Duration]) -> Pace {
+  // Blows that come every second or sooner are quick, and up to every 1.5 seconds they're steady.
+  spec count = blows.size
+  claim (result is :quick) == (count >= 3 and blows[count - 1] - blows[count - 3] <= 1s * 2)
+  claim (result is :slow) == (count < 3 or blows[count - 1] - blows[count - 3] > 1500ms * 2)
+
   if blows.size < 3 { return :slow }
   span = blows[blows.size - 1] - blows[blows.size - 3]
   if span <= 2s { :quick } else if span <= 3s { :steady } else { :slow }
