@@ -32,10 +32,22 @@ pub fn Helper.new() -> Helper { Helper {} }
 pub fn Helper.pace(self) -> Pace { pace_of(@blows) }
 
 pub fn Helper.swing(self) -> Swing? {
+  claim if result is some(swing) {
+    @stance == :swinging(swing)
+  } else {
+    @stance is not :swinging(_)
+  }
+
   if @stance is :swinging(swing) { swing } else { none }
 }
 
 pub fn Helper.is_smiths_turn(self) -> Bool {
+  // The turn lasts until the smith takes it, or until the last 150 ms of a swing.
+  claim result == match @stance {
+    :resting | :waiting(_) => true
+    :swinging(swing) => not @has_smith_struck and swing.pace.beat - swing.aloft > 150ms
+  }
+
   is_falling = @swing() is some(swing) and swing.time_left() <= fall_time
   not @has_smith_struck and not is_falling
 }

@@ -25,7 +25,14 @@ pub type Job {
   pub readonly last_impact_time: Duration = 0s,
 }
 
-pub fn Job.new(order: Order) -> Job { Job { order, bar: Bar.new(), helper: Helper.new() } }
+pub fn Job.new(order: Order) -> Job {
+  claim result.order == order and result.bar.shape == bar.stock
+  claim result.bar.heat.all(heat => heat == bar.fire_heat) and result.fire_left == 0s
+  claim result.helper.blows.is_empty() and result.helper.stance is :resting
+  claim result.clock == 0s and result.faults == 0 and not result.is_handed_in
+
+  Job { order, bar: Bar.new(), helper: Helper.new() }
+}
 
 // Time stands still until the first blow, so that the smith can study the pattern.
 pub fn Job.has_begun(self) -> Bool { not @helper.blows.is_empty() }
@@ -34,7 +41,14 @@ pub fn Job.time_left(self) -> Duration { @order.time_allowed - @clock }
 pub fn Job.is_over(self) -> Bool { @is_handed_in or @time_left() <= 0s }
 pub fn Job.is_in_fire(self) -> Bool { @fire_left > 0s }
 
+// The claims use these in place of the functions above, so that they notice a slip in those.
+pub spec fn Job.is_open(self) -> Bool { not @is_handed_in and @clock < @order.time_allowed }
+pub spec fn Job.is_running(self) -> Bool { @is_open() and @helper.blows.size > 0 }
+spec fn Job.is_on_anvil(self) -> Bool { @fire_left <= 0s }
+
 pub fn Job.can_strike(self) -> Bool {
+  claim result == (@is_open() and @is_on_anvil() and @helper.is_smiths_turn())
+
   not @is_over() and not @is_in_fire() and @helper.is_smiths_turn()
 }
 
@@ -79,6 +93,27 @@ pub fn Job.make_move(edit self, move: Move) {
   claim if before.helper.has_smith_struck { @bar == before.bar and @helper.has_smith_struck }
   claim if @bar != before.bar { @helper.has_smith_struck }
 
+  // A fault is a blow on the anvil that's out of turn, and nothing else is.
+  spec is_swung = move is :strike and before.is_open() and before.is_on_anvil()
+  spec is_fault = is_swung and not before.helper.is_smiths_turn()
+  claim @faults == before.faults + if is_fault { 1 } else { 0 }
+  claim if is_swung {
+    (@last_impact is some(:out_of_turn)) == is_fault and @last_impact_time == @clock
+  } else {
+    @last_impact == before.last_impact and @last_impact_time == before.last_impact_time
+  }
+
+  // Each of the other moves does its own part, whoever's turn it is.
+  spec slide = if move is :slide_left { 1 } else if move is :slide_right { -1 } else { 0 }
+  claim if before.is_open() {
+    @at == (before.at + slide).clamp(0, section_count - 1)
+      and (@face != before.face) == (move is :turn)
+      and @is_handed_in == (move is :hand_in)
+      and @order == before.order
+  } else {
+    self == before
+  }
+
   if @is_over() { return }
   match move {
     :slide_left => if @at < section_count - 1 { @at += 1 }
@@ -104,13 +139,17 @@ fn Job.strike(edit self) {
 // One tick goes by.
 pub fn Job.advance(edit self) {
   spec before = old self
-  spec is_running = before.has_begun() and not before.is_over()
+  spec is_running = before.is_running()
   claim if is_running { @clock == before.clock + tick } else { self == before }
-  claim @helper.blows == before.helper.blows
+
+  // Time makes none of the smith's moves.
+  claim @helper.blows == before.helper.blows and @faults == before.faults
+  claim @at == before.at and @face == before.face
+  claim @is_handed_in == before.is_handed_in and @order == before.order
 
   // The helper knows nothing of the job but its clock, and whether the bar is in the fire.
   claim if is_running {
-    @helper.is_tick_after(before.helper, @clock, has_bar: not before.is_in_fire())
+    @helper.is_tick_after(before.helper, @clock, has_bar: before.is_on_anvil())
   }
 
   // A swing keeps time with the clock, and only its landing gives the smith another turn.
@@ -123,13 +162,13 @@ pub fn Job.advance(edit self) {
   }
 
   // Only the fire heats the bar.
-  claim if not before.is_in_fire() {
+  claim if before.is_on_anvil() {
     every at in 0..section_count { @bar.heat[at] <= before.bar.heat[at] }
   }
 
   // The sledge moves metal only at the end of a swing, and with the force of that swing.
   claim if is_running
-      and not before.is_in_fire()
+      and before.is_on_anvil()
       and before.helper.swing() is some(swing)
       and swing.aloft + tick >= swing.pace.beat {
     @is_struck_from(before, swing.pace.force)
