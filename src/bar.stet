@@ -164,10 +164,32 @@ fn squeeze(edit struck: Profile, edit across: Profile, at: Section, units: Units
   if at < section_count - 1 { struck[at + 1] += along - toward_tongs }
 }
 
+// Whether this bar's heat is what's left of `before` after one tick out of the fire.
+pub spec fn Bar.is_cooled_from(self, before: Bar, on_anvil: Section) -> Bool {
+  every at in 0..section_count {
+    metal = @shape.thickness[at] + @shape.width[at]
+    loss = (before.heat[at] - room_heat) / (150 * (metal + stock_size))
+    before.heat[at] - @heat[at] == if at == on_anvil { 2 * loss } else { loss }
+  }
+}
+
+// Whether this bar's heat is that of `before` after one tick in the fire.
+pub spec fn Bar.is_warmed_from(self, before: Bar) -> Bool {
+  every at in 0..section_count {
+    @heat[at] == min(before.heat[at] + warming_per_tick, fire_heat)
+  }
+}
+
+// Whether this long in the fire is enough to bring all of the bar to the fire's heat.
+pub spec fn Bar.is_hot_within(self, time: Duration) -> Bool {
+  every at in 0..section_count { @heat[at] + time / tick * warming_per_tick >= fire_heat }
+}
+
 // One tick out of the fire. Slight sections cool sooner, and the anvil chills the one that's on it.
 pub fn Bar.cool(edit self, on_anvil: Section) {
   claim @shape == old @shape
   claim every at in 0..section_count { @heat[at] <= (old @heat)[at] }
+  claim @is_cooled_from(old self, on_anvil)
 
   for at in 0..section_count {
     ticks_to_cool = 150 * (@shape.metal_at(at) + stock_size)
@@ -179,6 +201,7 @@ pub fn Bar.cool(edit self, on_anvil: Section) {
 // One tick in the fire.
 pub fn Bar.warm(edit self) {
   claim @shape == old @shape
+  claim @is_warmed_from(old self)
 
   for edit heat in @heat { heat = min(heat + warming_per_tick, fire_heat) }
 }

@@ -24,6 +24,11 @@ pub type Job {
   pub readonly last_impact: Impact? = none,
   pub readonly last_impact_time: Duration = 0s,
 }
+  // The clock stops at the deadline, and not after it.
+  claim 0s <= @clock <= @order.time_allowed and @clock.micros() % tick.micros() == 0
+  // A bar that's in the fire has long enough left there to come out at full heat.
+  claim 0s <= @fire_left <= reheat_time and @fire_left.micros() % tick.micros() == 0
+  claim if @fire_left > 0s { @bar.is_hot_within(@fire_left) }
 
 pub fn Job.new(order: Order) -> Job {
   claim result.order == order and result.bar.shape == bar.stock
@@ -103,6 +108,10 @@ pub fn Job.make_move(edit self, move: Move) {
     @last_impact == before.last_impact and @last_impact_time == before.last_impact_time
   }
 
+  // The bar goes to the fire only when the smith puts it there, and nothing takes it out early.
+  spec is_put_in_fire = move is :reheat and before.is_running() and before.is_on_anvil()
+  claim @fire_left == if is_put_in_fire { 5s } else { before.fire_left }
+
   // Each of the other moves does its own part, whoever's turn it is.
   spec slide = if move is :slide_left { 1 } else if move is :slide_right { -1 } else { 0 }
   claim if before.is_open() {
@@ -166,6 +175,17 @@ pub fn Job.advance(edit self) {
     every at in 0..section_count { @bar.heat[at] <= before.bar.heat[at] }
   }
 
+  claim if is_running and before.is_on_anvil() {
+    @is_on_anvil() and @bar.is_cooled_from(before.bar, on_anvil: before.at)
+  }
+
+  // Each tick in the fire is a tick off the clock, and the bar comes out as hot as the fire.
+  claim if is_running and not before.is_on_anvil() {
+    @fire_left == before.fire_left - tick
+      and @bar.is_warmed_from(before.bar)
+      and (not @is_on_anvil() or @bar.heat.all(heat => heat == bar.fire_heat))
+  }
+
   // The sledge moves metal only at the end of a swing, and with the force of that swing.
   claim if is_running
       and before.is_on_anvil()
@@ -177,6 +197,15 @@ pub fn Job.advance(edit self) {
   }
 
   claim @spares_far_and_cold_metal(before)
+
+  // The screen is told of each landing, with the pace that was shown, and of nothing else.
+  claim if is_running and before.helper.swing() is some(swing) and @helper.swing() is none {
+    is_sledge = @last_impact is some(:sledge(pace, _)) and pace == swing.pace
+    is_right = if before.is_on_anvil() { is_sledge } else { @last_impact is some(:bare_anvil) }
+    is_right and @last_impact_time == @clock
+  } else {
+    @last_impact == before.last_impact and @last_impact_time == before.last_impact_time
+  }
 
   if not @has_begun() or @is_over() { return }
   @clock += tick
