@@ -39,9 +39,29 @@ pub fn Order.excess(self, shape: Shape, face: Face, at: Section) -> Int {
   shape.heights(face)[at] - pattern(self).heights(face)[at]
 }
 
+// How many units of a shape are more than two away from the pattern.
+pub spec fn Order.units_out(self, shape: Shape) -> Int {
+  wanted = pattern(self)
+  range_list(0, section_count).sum(
+    at => max((shape.thickness[at] - wanted.thickness[at]).abs() - 2, 0)
+      + max((shape.width[at] - wanted.width[at]).abs() - 2, 0)
+  )
+}
+
+// Whether no spot of `fine` is further from the pattern than the same spot of `rough`.
+pub spec fn Order.is_nowhere_worse(self, fine: Shape, rough: Shape) -> Bool {
+  wanted = pattern(self)
+  every at in 0..section_count {
+    (fine.thickness[at] - wanted.thickness[at]).abs()
+        <= (rough.thickness[at] - wanted.thickness[at]).abs()
+      and (fine.width[at] - wanted.width[at]).abs() <= (rough.width[at] - wanted.width[at]).abs()
+  }
+}
+
 // The units by which a shape misses the pattern, beyond the tolerance.
 fn Order.misfit(self, shape: Shape) -> Int {
   claim result >= 0
+  claim result == @units_out(shape)
 
   var total = 0
   for at in 0..section_count {
@@ -54,6 +74,8 @@ fn Order.misfit(self, shape: Shape) -> Int {
 
 // How much of a new bar's misfit has been put right. A bar that's been made worse gets 0.
 pub fn Order.fit(self, shape: Shape) -> Percent {
+  spec to_put_right = @units_out(stock)
+  claim to_put_right > 0 and result == 100 * max(to_put_right - @units_out(shape), 0) / to_put_right
   claim if shape == stock { result == 0 }
   claim (result == 100) == every at in 0..section_count {
     (shape.thickness[at] - pattern(self).thickness[at]).abs() <= tolerance
@@ -62,4 +84,9 @@ pub fn Order.fit(self, shape: Shape) -> Percent {
 
   at_first = @misfit(stock)
   100 * max(at_first - @misfit(shape), 0) / at_first
+}
+
+pub proof fn a_closer_shape_never_fits_worse(order: Order, rough: Shape, fine: Shape) {
+  claim if order.is_nowhere_worse(fine, rough) { order.units_out(fine) <= order.units_out(rough) }
+  claim if order.units_out(fine) <= order.units_out(rough) { order.fit(fine) >= order.fit(rough) }
 }

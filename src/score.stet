@@ -18,12 +18,31 @@ pub fn Score.new(fit: Percent, spare_seconds: Size, faults: Size) -> Score {
   }
 }
 
-pub fn Score.total(self) -> Int { max(@for_fit + @for_time + @for_faults, 0) }
+pub fn Score.total(self) -> Int {
+  spec sum = @for_fit + @for_time + @for_faults
+  claim result == if sum > 0 { sum } else { 0 }
+
+  max(@for_fit + @for_time + @for_faults, 0)
+}
 
 pub fn score_of(job: Job) -> Score {
   claim if job.bar.shape == bar.stock { result.total() == 0 }
 
+  // These are the points that the player is told of.
+  spec fit = job.order.fit(job.bar.shape)
+  spec spare_seconds = (job.order.time_allowed - job.clock) / 1s
+  claim result.for_fit == 10 * fit and result.for_time == 3 * spare_seconds * fit / 100
+  claim result.for_faults == -5 * job.faults
+
   Score(job.order.fit(job.bar.shape), job.time_left().seconds(), job.faults)
+}
+
+// This is about the score that the game gives, and not just about the sum that it's worked out by.
+pub proof fn a_better_job_never_scores_less(worse: Job, better: Job) {
+  require better.order == worse.order, better.clock <= worse.clock, better.faults <= worse.faults
+  require better.order.fit(better.bar.shape) >= worse.order.fit(worse.bar.shape)
+
+  claim score_of(better).total() >= score_of(worse).total()
 }
 
 pub proof fn a_closer_fit_never_scores_less(

@@ -10,6 +10,18 @@ expect Score(1, 0, 3).total() == 0
 
 test "handing in a new bar earns nothing" { expect score_of(Job.new(each(Order.all))).total() == 0 }
 
+test "each verdict is given from its own fit up" {
+  for (fit, words) in [
+    (100, "A master's"),
+    (90, "Fine"),
+    (75, "Sound"),
+    (50, "Rough"),
+    (1, "The"),
+  ] {
+    expect verdict(fit).starts_with(words) and not verdict(fit - 1).starts_with(words)
+  }
+}
+
 // The rest of this file has a simple smith play whole jobs, to check that the game is fair.
 
 // One stray blow changes the rest of a job, so each way of working is tried by ten smiths, who
