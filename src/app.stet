@@ -15,6 +15,7 @@ pub type App {
   is_choosing: Bool = true,
   played_to: Duration = 0s,  // the real time that the job has been brought up to
 }
+  claim @played_to >= 0s
 
 pub fn App.new() -> App { App { job: Job.new(:chisel) } }
 
@@ -39,6 +40,12 @@ pub fn App.start(edit self) {
 pub fn App.toggle_pause(edit self) { @is_paused = not @is_paused }
 
 pub fn App.make_move(edit self, move: Move) {
+  // Unless the game is paused, the job gets this move once, and nothing else happens to it.
+  claim Job.make_move.calls.size == if old @is_paused { 0 } else { 1 }
+  claim before Job.make_move(_, made) { made == move }
+  claim Job.advance never called and Job.new never called
+  claim @is_paused == old @is_paused and @played_to == old @played_to
+
   if @is_paused { return }
   @job.make_move(move)
   @keep_best_score()
@@ -48,9 +55,27 @@ pub fn App.make_move(edit self, move: Move) {
 pub fn App.catch_up(edit self, now: Duration) {
   claim @job.clock <= old @job.clock + longest_step
 
+  // Only time passes, and none in a pause.
+  claim Job.make_move never called and Job.new never called
+  claim @is_paused == old @is_paused and (not @is_paused or @job == old @job)
+
+  // A job keeps to real time, in the fire or out of it, and only loses what a stall took past 0.1s.
+  spec from = max(old @played_to, now - 100ms)
+  claim if now >= from { now - tick < @played_to <= now } else { @played_to == from }
+  claim if (old @job).is_running() and not @is_paused {
+    @job.clock == old @job.clock + (@played_to - from) or @job.clock == @job.order.time_allowed
+  }
+
   @played_to = max(@played_to, now - longest_step)
   ticks = (now - @played_to) / tick
-  for _ in 0..ticks {
+  for done in 0..ticks {
+    invariant @played_to == from + tick * done
+    invariant @job.order == (old @job).order and @job.clock <= old @job.clock + tick * done
+    invariant if (old @job).is_running() and not @is_paused {
+      @job.clock == @job.order.time_allowed
+        or (@job.is_running() and @job.clock == old @job.clock + tick * done)
+    }
+
     @played_to += tick
     if not @is_paused { @job.advance() }
   }
@@ -59,6 +84,12 @@ pub fn App.catch_up(edit self, now: Duration) {
 }
 
 fn App.keep_best_score(edit self) {
+  claim every order: Order {
+    had = (old @best_scores).get(order)
+    is_done = order == @job.order and not @job.is_open()
+    @best_scores.get(order) == if is_done { max(had else 0, score_of(@job).total()) } else { had }
+  }
+
   if not @job.is_over() { return }
   points = score_of(@job).total()
   edit best = @best_scores.get_or_insert(@job.order, points)

@@ -55,6 +55,10 @@ fn without_case(key: Key) -> Key {
 }
 
 fn press(edit app: App, key: Key) {
+  // A key makes no move but its own, and makes that only once.
+  claim App.make_move.calls.size <= 1
+  claim before App.make_move(_, move) { move_for(key) == move }
+
   app.catch_up(ui.elapsed())
   match (app.screen(), key) {
     (:orders, :up | :char('k')) => app.choose(-1)
