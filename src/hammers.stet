@@ -1,9 +1,9 @@
 // Draws the two hammers, and the track that shows whose beat it is.
 import extra/tui { Frame, Style }
-import ./helper { Swing, fall_time }
+import ./helper { Helper, Swing, fall_time }
 import ./job { Impact, Job }
 import ./palette { alarm, faint, good, ink, plain, strong }
-import ./tempo { Pace }
+import ./tempo { Pace, pace_of }
 
 // How long a hammer stays on the bar, and how long its sparks fly.
 const contact_time = 120ms
@@ -98,8 +98,45 @@ fn draw_sparks(edit frame: Frame, impact: Impact, age: Duration, column: Int, ro
   }
 }
 
+// Whether this many cells of the track are crossed when this much of a beat has gone by.
+spec fn is_share_of_track(cells: Int, gone: Duration, beat: Duration) -> Bool {
+  cells * beat.ms() <= track_length * gone.ms() < (cells + 1) * beat.ms()
+}
+
+// How many cells the ball is from the smith's end of the track.
+fn ball_position(helper: Helper) -> Int {
+  claim 0 <= result < track_length
+
+  // It goes out evenly over a swing, and comes back evenly over one beat of the smith's pace.
+  claim match helper.stance {
+    :swinging(swing) => is_share_of_track(result, swing.aloft, swing.pace.beat)
+    :waiting(waited) =>
+      is_share_of_track(track_length - 1 - result, waited, pace_of(helper.blows).beat)
+    :resting => result == 0
+  }
+
+  match helper.stance {
+    :swinging(swing) => track_length * swing.aloft.ms() / swing.pace.beat.ms()
+    :waiting(waited) => track_length - 1 - track_length * waited.ms() / helper.pace().beat.ms()
+    :resting => 0
+  }
+}
+
 // A ball crosses from one striker to the other in each beat. Below it is the helper's pace.
 pub fn draw_beat(edit frame: Frame, job: Job, row: Int) {
+  // YOU is lit just when a blow would count.
+  claim Frame.put(text: " YOU ") called
+  claim before Frame.put(_, _, _, text, style) {
+    if text == " YOU " { style.reverse == job.can_strike() }
+  }
+
+  claim Frame.put(column: track_column + ball_position(job.helper), row: row, text: "●") called
+  claim if job.helper.swing() is some(swing) {
+    Frame.put(row: row, text: " SLEDGE: {swing.pace.weight} ") called
+  } else {
+    Frame.put(row: row, text: " SLEDGE ") called
+  }
+
   helper = job.helper
   frame.put(
     track_column - 7,
@@ -109,20 +146,15 @@ pub fn draw_beat(edit frame: Frame, job: Job, row: Int) {
   )
   frame.put(track_column - 1, row, "┣{"─".repeat(track_length)}┫", faint)
 
+  ball = ball_position(helper)
   sledge_column = track_column + track_length + 2
   if helper.swing() is some(swing) {
     style = warning_style(swing.pace)
-    crossed = track_length * swing.aloft.ms() / swing.pace.beat.ms()
-    frame.put(track_column, row, "{"━".repeat(crossed)}●", style)
+    frame.put(track_column, row, "━".repeat(ball), style)
+    frame.put(track_column + ball, row, "●", style)
     frame.put(sledge_column, row, " SLEDGE: {swing.pace.weight} ", Style { ..style, reverse: true })
   } else {
-    to_cross = if helper.stance is :waiting(waited) {
-      track_length - 1 - track_length * waited.ms() / helper.pace().beat.ms()
-    } else {
-      0
-    }
-
-    frame.put(track_column + to_cross, row, "●", plain)
+    frame.put(track_column + ball, row, "●", plain)
     frame.put(sledge_column, row, " SLEDGE ", faint)
   }
 

@@ -26,6 +26,9 @@ pub type Helper {
 }
   // The smith never waits for a swing that isn't coming.
   claim if @has_smith_struck { @stance is :swinging(_) }
+  // No swing and no wait outlasts its beat.
+  claim if @stance is :swinging(swing) { 0s <= swing.aloft < swing.pace.beat }
+  claim if @stance is :waiting(waited) { 0s <= waited < pace_of(@blows).beat }
 
 pub fn Helper.new() -> Helper { Helper {} }
 
@@ -98,7 +101,7 @@ pub fn Helper.hear_blow(edit self, now: Duration) {
   claim @swing() == ((old self).swing() else Swing { pace: pace_of(@blows), aloft: 0s })
 
   @blows.push(now)
-  if @stance is not :swinging(_) { @stance = :swinging(Swing { pace: @pace() }) }
+  if @stance is not :swinging(_) { @stance = :swinging(Swing { pace: pace_of(@blows) }) }
   @has_smith_struck = true
 }
 

@@ -9,9 +9,11 @@ fn Game.new(size: (Int, Int) = (80, 24)) -> Game {
   Game { app: App.new(), session: ui.Session.new(size) }
 }
 
-fn Game.screen(edit self) -> Text {
-  @session.render((edit provider) => with ui.View = edit provider { show(edit @app) }).text()
+fn Game.frame(edit self) -> Frame {
+  @session.render((edit provider) => with ui.View = edit provider { show(edit @app) })
 }
+
+fn Game.screen(edit self) -> Text { @frame().text() }
 
 // These return the screen as it is afterward.
 fn Game.press(edit self, keys: Str) -> Text {
@@ -74,6 +76,37 @@ test "a blow out of turn is called out" {
   var game = at_the_anvil()
   screen = game.press("  ")
   expect screen.contains("Out of turn!") and screen.contains("Faults 1")
+}
+
+// Lets frames go by until YOU is lit and the ball has reached it, and returns how long that took.
+fn Game.wait_for_cue(edit self) -> Duration {
+  for frames in 1..200 {
+    @session.advance(frame_time)
+    frame = @frame()
+    if frame.text().contains("┣●") and ui.highlighted_text(frame).contains("YOU") {
+      return frame_time * frames
+    }
+  }
+
+  panic("the ball never came back")
+}
+
+test "striking as the ball reaches YOU holds any pace, and is never a fault" {
+  (weight, round) = each(("light", 1800ms), ("firm", 1200ms), ("heavy", 800ms))
+  var game = at_the_anvil()
+
+  // Three blows set the pace. The first two get slow swings, which have to land.
+  for _ in 0..2 {
+    _ = game.press(" ")
+    _ = game.wait(max(round, 1s))
+  }
+
+  _ = game.press(" ")
+  for _ in 0..6 {
+    expect round - 2 * frame_time <= game.wait_for_cue() <= round
+    screen = game.press(" ")
+    expect screen.contains("SLEDGE: {weight}") and screen.contains("Faults 0")
+  }
 }
 
 test "a swing is still shown after the bar has gone to the fire" {
