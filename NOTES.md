@@ -23,6 +23,7 @@
 - A swing that's under way when the bar goes to the fire lands on the bare anvil. Space does nothing then, and isn't a fault.
 - A third of what a blow moves, rounded down, bulges sideways. The neighbors share the rest, with an odd unit going toward the tip, and an end section gives it all to its one neighbor.
 - No section gets thinner or narrower than 2 units. There's no upper limit, but a tall heap is drawn cut off.
+- What a blow moves falls evenly from its full force at 1200°C to nothing at 600°C, and is rounded up to a whole unit. The header gives the heat of the section under the hammers, rounded up to 10°C.
 - Slight sections cool sooner, and the one on the anvil cools twice as fast.
 - The fit is the share of a new bar's misfit that has been put right. Neither it nor the score goes below 0.
 - When time is up, the piece is scored as it is.

@@ -1,6 +1,6 @@
 // The screen on which a job is forged. The hammers stay in the middle, and the bar slides.
 import extra/tui { Frame, Style }
-import ./bar { Face, black_heat, degree }
+import ./bar { Face, Heat, black_heat, degree }
 import ./hammers
 import ./job { Job }
 import ./palette { alarm, faint, ink, plain, strong }
@@ -61,11 +61,26 @@ fn picture_of(job: Job, face: Face) -> Picture {
   Picture(job.order, job.bar.shape, face, colors)
 }
 
+// This rounds up to ten degrees, as a blow rounds up what it moves.
+fn degrees_shown(heat: Heat) -> Int {
+  claim result % 10 == 0 and heat <= result * degree < heat + 10 * degree
+
+  // Iron that's shown as 600°C or less doesn't move, and any other does.
+  claim every force: bar.Force { (bar.flow(force, heat) == 0) == (result <= 600) }
+
+  heat.ceil_div(10 * degree) * 10
+}
+
 fn draw_header(edit frame: Frame, job: Job) {
+  // The heat is that of the spot which the next blow will hit.
+  claim Frame.put(row: 0, text: "Heat {degrees_shown(job.bar.heat[job.at])}°C") called
+  claim Frame.put(row: 0, text: "Fit {job.order.fit(job.bar.shape)}%") called
+  claim Frame.put(row: 0, text: "Faults {job.faults}") called
+
   heat = job.bar.heat[job.at]
   frame.put(1, 0, job.order.title, strong)
   frame.put(16, 0, "Fit {job.order.fit(job.bar.shape)}%", plain)
-  frame.put(32, 0, "Heat {heat / (10 * degree) * 10}°C", plain)
+  frame.put(32, 0, "Heat {degrees_shown(heat)}°C", plain)
   frame.put(53, 0, "Faults {job.faults}", plain)
   frame.put(
     70,

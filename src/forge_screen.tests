@@ -1,5 +1,47 @@
 import ./bar { Section }
 import ./job { Move }
+import ./order { Order }
+import ./samples { moments_of }
+
+fn drawn(job: Job) -> Frame {
+  var frame = Frame.new((80, 24))
+  draw(edit frame, job, is_paused: false)
+  frame
+}
+
+fn words_in(frame: Frame, row: Int) -> List<Text> {
+  frame.text().lines()[row].words().map(word => "{word}")
+}
+
+fn degrees_in_header(job: Job) -> Int {
+  words_in(drawn(job), 0)[4].trim_suffix("°C").to_int() else panic("no heat in the header")
+}
+
+// Iron that's just above 600°C still moves, and was once shown as 600°C.
+expect degrees_shown(black_heat + 1) == 610
+expect degrees_shown(black_heat) == 600
+
+test "the header gives the order, the fit, the spot's heat, the faults and the time left" {
+  order = each(Order.all)
+  for job in moments_of(order) {
+    degrees = (job.bar.heat[job.at] + 9999) / 10_000 * 10
+    seconds = (order.time_allowed.ms() - job.clock.ms() + 999) / 1000
+    time = "{seconds / 60}:{seconds % 60 / 10}{seconds % 10}"
+    fit = order.fit(job.bar.shape)
+    expect words_in(drawn(job), 0).join(" ")
+      == "{order.title} Fit {fit}% Heat {degrees}°C Faults {job.faults} Time {time}"
+  }
+}
+
+test "the heat in the header tells what a blow will move" {
+  for job in moments_of(each(Order.all)).filter(job => job.can_strike()) {
+    var struck = copy job
+    struck.make_move(:strike)
+    degrees = degrees_in_header(job)
+    units = if degrees > 900 { 2 } else if degrees > 600 { 1 } else { 0 }
+    expect struck.last_impact == :hand(min(units, job.bar.shape.heights(job.face)[job.at] - 2))
+  }
+}
 
 fn move_to(edit job: Job, at: Section, face: Face) {
   if job.face != face { job.make_move(:turn) }
