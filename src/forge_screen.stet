@@ -24,6 +24,9 @@ const flames = [
 ]
 
 pub fn draw(edit frame: Frame, job: Job, is_paused: Bool) {
+  // The header and the beat are in every frame, even in the fire or a pause.
+  claim draw_header(job: job) called and hammers.draw_beat(job: job) called
+
   draw_header(edit frame, job)
   frame.put(1, 2, "{measure(job.face)}, from the side", plain)
   frame.put(1, above_row, "{measure(job.face.turned())}, from above", faint)

@@ -1,6 +1,6 @@
-import ./bar { Section }
+import ./bar { Section, section_count }
 import ./job { Move }
-import ./order { Order }
+import ./order { Order, pattern }
 import ./samples { moments_of }
 
 fn drawn(job: Job) -> Frame {
@@ -40,6 +40,129 @@ test "the heat in the header tells what a blow will move" {
     degrees = degrees_in_header(job)
     units = if degrees > 900 { 2 } else if degrees > 600 { 1 } else { 0 }
     expect struck.last_impact == :hand(min(units, job.bar.shape.heights(job.face)[job.at] - 2))
+  }
+}
+
+fn gauge_of(job: Job, face: Face) -> List<Int> {
+  List.filled_by(
+    section_count,
+    at => job.bar.shape.heights(face)[at] - pattern(job.order).heights(face)[at],
+  )
+}
+
+fn numbers_in(frame: Frame, row: Int) -> List<Int> {
+  words_in(frame, row).filter_map(word => word.to_int())
+}
+
+// What's in reverse video in this row, and the column where it starts.
+fn lit_in(frame: Frame, row: Int) -> List<(Int, Text)> {
+  var column = 0, lit = List<(Int, Text)>()
+  for run in frame.runs()[row] {
+    if run.style.reverse { lit.push((column, run.text.trim())) }
+    column += run.text.char_count()
+  }
+
+  lit
+}
+
+fn column_of(frame: Frame, row: Int, glyph: Char) -> Int? {
+  frame.text().lines()[row].char_list().find(glyph)
+}
+
+test "the gauges give both faces, and mark the spot that's under the hammers" {
+  for job in moments_of(each(Order.all)) {
+    frame = drawn(job)
+    expect words_in(frame, 2)[0] == if job.face is :flat { "Thickness," } else { "Width," }
+    expect numbers_in(frame, anvil_row) == gauge_of(job, job.face)
+    expect numbers_in(frame, above_row + 6) == gauge_of(job, job.face.turned())
+    expect lit_in(frame, anvil_row).map(((column, text)) => (column, text.to_int()))
+      == [(middle, some(gauge_of(job, job.face)[job.at]))]
+  }
+}
+
+test "each section glows with its own heat" {
+  for job in moments_of(each(Order.all)) {
+    for face in Face.all {
+      expect picture_of(job, face).colors[..] == job.bar.heat.map(heat => palette.glow(heat))[..]
+    }
+  }
+}
+
+test "YOU is lit just when a blow would be heard, and then it's no fault" {
+  for job in moments_of(each(Order.all)) {
+    var struck = copy job
+    struck.make_move(:strike)
+    is_lit = lit_in(drawn(job), beat_row).any(((_, text)) => text == "YOU")
+    expect is_lit == (struck.helper.blows.size > job.helper.blows.size)
+    expect (struck.faults > job.faults) == (not is_lit and not job.is_in_fire())
+  }
+}
+
+// Lets time pass until the sledge lands or the smith's beat is over, and returns how long that is.
+fn Job.finish_beat(edit self) -> Duration {
+  (start, was_swinging) = (@clock, @helper.swing() is not none)
+  while not @is_over()
+      and if was_swinging { @helper.swing() is not none } else { @helper.stance is :waiting(_) } {
+    @advance()
+  }
+
+  @clock - start
+}
+
+test "the ball has as far to go as the beat has" {
+  for job in moments_of(each(Order.all)).filter(job => job.time_left() > 1s) {
+    frame = drawn(job)
+    (some(you), some(ball), some(sledge)) = (
+      column_of(frame, beat_row, '┣'),
+      column_of(frame, beat_row, '●'),
+      column_of(frame, beat_row, '┫'),
+    ) else panic("the track is broken")
+
+    var later = copy job
+    beat = (job.helper.swing()?.pace else job.helper.pace()).beat
+    cells_to_go = ((sledge - you - 1) * later.finish_beat().ms()).ceil_div(beat.ms())
+    distance = if job.helper.swing() is none { ball - you } else { sledge - ball }
+    expect distance == max(cells_to_go, 1)
+  }
+}
+
+test "the sledge is shown with the weight that it lands with, and falls on the marked spot" {
+  for job in moments_of(each(Order.all)).filter(job => job.time_left() > 1s) {
+    frame = drawn(job)
+    banners = lit_in(frame, beat_row).map(((_, text)) => text).filter(text => text != "YOU")
+    swing = job.helper.swing() else {
+      expect banners.is_empty()
+      continue
+    }
+
+    var later = copy job
+    time_left = later.finish_beat()
+    expect banners == ["SLEDGE: {swing.pace.weight}"]
+    if job.is_in_fire() { continue }
+
+    expect later.last_impact is some(:sledge(pace, _)) and pace == swing.pace
+    head_row =
+      frame.text().lines().find_where(line => line.contains("▟██▙")) else panic("no sledge")
+    expect frame.text().lines()[head_row].contains(swing.pace.weight)
+    if time_left <= 150ms { expect column_of(frame, head_row, '▟') == middle }
+  }
+}
+
+test "the row of paces picks out the smith's" {
+  for job in moments_of(each(Order.all)) {
+    runs =
+      drawn(job).runs()[beat_row + 1].filter(run => run.style != faint and not run.text.is_blank())
+    pace = job.helper.pace()
+    expect runs.map(run => run.text) == ["{pace.name}, {pace.weight}"]
+  }
+}
+
+test "the advice calls the iron black just where it won't move" {
+  for job in moments_of(each(Order.all)) {
+    text = words_in(drawn(job), advice_row).join(" ")
+    is_black = job.bar.heat[job.at] <= black_heat
+    is_quiet = job.has_begun() and not job.is_in_fire() and job.clock - job.last_impact_time >= 1s
+    if is_quiet or text.contains("black") { expect text.contains("black") == is_black }
   }
 }
 

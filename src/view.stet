@@ -77,6 +77,9 @@ fn press(edit app: App, key: Key) {
 }
 
 fn draw(edit frame: Frame, app: App) {
+  claim if app.screen() is :forge { forge_screen.draw(job: app.job) called }
+  claim if app.screen() is :score { score_screen.draw(job: app.job) called }
+
   var stage = Frame.new((stage_columns, stage_rows))
   darken(edit stage)
   match app.screen() {
