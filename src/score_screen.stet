@@ -10,6 +10,12 @@ const piece_column = 3
 const sum_column = 50
 
 pub fn draw(edit frame: Frame, job: Job) {
+  // The fit and the score that are shown are this job's.
+  spec true_fit = job.order.fit(job.bar.shape)
+  spec true_score = score_of(job)
+  claim Frame.put(text: sum_line("Fit {true_fit}%", true_score.for_fit)) called
+  claim Frame.put(text: sum_line("Score", true_score.total())) called
+
   ending = if job.is_handed_in { "handed in" } else { "time is up" }
   frame.put(1, 0, "{job.order.title}: {ending}", strong)
 
