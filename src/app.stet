@@ -83,6 +83,13 @@ pub fn App.catch_up(edit self, now: Duration) {
   @keep_best_score()
 }
 
+// Lets real time go by without the job, which won't make up for it later.
+pub fn App.skip_to(edit self, now: Duration) {
+  claim @job == old @job and @played_to >= now
+
+  @played_to = max(@played_to, now)
+}
+
 fn App.keep_best_score(edit self) {
   claim every order: Order {
     had = (old @best_scores).get(order)

@@ -41,8 +41,11 @@ pub fn show(edit app: App) {
     })
 
     // The game stands still while it can't be seen.
+    if ui.every("frame", frame_time) {
+      if has_room { app.catch_up(ui.elapsed()) } else { app.skip_to(ui.elapsed()) }
+    }
+
     if has_room {
-      if ui.every("frame", frame_time) { app.catch_up(ui.elapsed()) }
       ui.canvas((edit frame) => draw(edit frame, app))
     } else {
       ui.text("Enlarge the terminal to {stage_columns} by {stage_rows}, or press Q to quit.")

@@ -72,6 +72,21 @@ test "the game waits while the terminal is too small to show it" {
   expect game.session.has_quit()
 }
 
+test "no part of a swing goes by unseen while the terminal is too small" {
+  var game = at_the_anvil()
+  _ = game.press(" ")
+  _ = game.wait(800ms)
+  job = game.app.job
+  game.session.resize((79, 24))
+  _ = game.screen()
+  _ = game.wait(2s)
+  game.session.resize((80, 24))
+  expect game.screen().contains("SLEDGE: light") and game.app.job == job
+
+  game.session.advance(frame_time)
+  expect game.screen().contains("SLEDGE: light") and game.app.job.clock == 820ms
+}
+
 test "a blow out of turn is called out" {
   var game = at_the_anvil()
   screen = game.press("  ")
