@@ -27,6 +27,15 @@ pub fn draw(edit frame: Frame, job: Job, is_paused: Bool) {
   // The header and the beat are in every frame, even in the fire or a pause.
   claim draw_header(job: job) called and hammers.draw_beat(job: job) called
 
+  // The picture under the hammers is of the face that they'll hit, and the lower one of the other.
+  claim any Picture.draw_from_side(shown) returned _ {
+    shown.is_of(job.order, job.bar.shape, job.face)
+  }
+
+  claim any Picture.draw_from_above(shown) returned _ {
+    shown.is_of(job.order, job.bar.shape, job.face.turned())
+  }
+
   draw_header(edit frame, job)
   frame.put(1, 2, "{measure(job.face)}, from the side", plain)
   frame.put(1, above_row, "{measure(job.face.turned())}, from above", faint)
@@ -116,6 +125,9 @@ fn draw_tongs(edit frame: Frame, left: Int) {
 }
 
 fn advice(job: Job, is_paused: Bool) -> (Text, Style) {
+  // The only good news is that it fits.
+  claim if result.1 == palette.good { job.order.fit(job.bar.shape) == 100 }
+
   heat = job.bar.heat[job.at]
   news = if job.clock - job.last_impact_time < 1s { job.last_impact } else { none }
   if is_paused {

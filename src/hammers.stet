@@ -127,7 +127,9 @@ pub fn draw_beat(edit frame: Frame, job: Job, row: Int) {
   // YOU is lit just when a blow would count.
   claim Frame.put(text: " YOU ") called
   claim before Frame.put(_, _, _, text, style) {
-    if text == " YOU " { style.reverse == job.can_strike() }
+    if text == " YOU " {
+      if job.can_strike() { style.reverse } else { style == faint }
+    }
   }
 
   claim Frame.put(column: track_column + ball_position(job.helper), row: row, text: "●") called

@@ -1,7 +1,7 @@
 // The colors of the smithy. It paints its own dark background, so that hot iron shows on any
 // terminal.
 import extra/tui { Color, Style }
-import ./bar { Heat, degree }
+import ./bar { Heat, black_heat, degree }
 
 pub const dark: Color = :rgb(18, 16, 16)
 pub const chalk: Color = :rgb(110, 160, 235)
@@ -17,7 +17,12 @@ pub const strong = Style { ..ink(:rgb(255, 200, 90)), bold: true }
 pub const good = ink(:rgb(120, 205, 120))
 pub const alarm = Style { ..ink(:rgb(255, 95, 80)), bold: true }
 
-pub fn glow(heat: Heat) -> Color { glow_at(heat.ceil_div(degree)) }
+pub fn glow(heat: Heat) -> Color {
+  // Iron looks black just when it won't move.
+  claim (result is :rgb(red, _, _) and red < 100) == (heat <= black_heat)
+
+  glow_at(heat.ceil_div(degree))
+}
 
 table glow_at(degrees: Int) -> Color {
   0..=600     => :rgb(84, 80, 84)

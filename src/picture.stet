@@ -20,6 +20,13 @@ pub fn Picture.new(
   Picture { metal: shape.heights(face), wanted: pattern(order).heights(face), colors }
 }
 
+pub spec fn Picture.is_of(self, order: Order, shape: Shape, face: Face) -> Bool {
+  match face {
+    :flat => @metal == shape.thickness and @wanted == pattern(order).thickness
+    :edge => @metal == shape.width and @wanted == pattern(order).width
+  }
+}
+
 // Draws it standing on the row `floor`. What's taller than `rows` is cut off.
 pub fn Picture.draw_from_side(self, edit frame: Frame, left: Int, floor: Int, rows: Int) {
   for column in 0..piece_columns {

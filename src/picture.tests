@@ -39,3 +39,13 @@ test "the gauge gives each section's distance from the pattern" {
   picture_of(:chisel, stock, :flat).draw_gauge(edit frame, 0, 0)
   expect rows_of(frame) == [" -2  -2  -3  -3  -2   0  +3  +6 +10 +13"]
 }
+
+test "a number is green just when it's within two of zero" {
+  excess = each(-4..=4)
+  var shape = pattern(:chisel), frame = Frame.new((40, 1))
+  shape.width[0] += excess
+  picture_of(:chisel, shape, :edge).draw_gauge(edit frame, 0, 0)
+  color = frame.runs()[0][0].style.color
+  expect color
+    == if excess > 2 { surplus } else if excess < -2 { chalk } else { palette.good.color }
+}

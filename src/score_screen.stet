@@ -16,6 +16,15 @@ pub fn draw(edit frame: Frame, job: Job) {
   claim Frame.put(text: sum_line("Fit {true_fit}%", true_score.for_fit)) called
   claim Frame.put(text: sum_line("Score", true_score.total())) called
 
+  // So is the piece that's laid over its pattern.
+  claim any Picture.draw_from_side(shown) returned _ {
+    shown.is_of(job.order, job.bar.shape, :flat)
+  }
+
+  claim any Picture.draw_from_above(shown) returned _ {
+    shown.is_of(job.order, job.bar.shape, :edge)
+  }
+
   ending = if job.is_handed_in { "handed in" } else { "time is up" }
   frame.put(1, 0, "{job.order.title}: {ending}", strong)
 
