@@ -62,6 +62,9 @@ fn press(edit app: App, key: Key) {
   claim App.make_move.calls.size <= 1
   claim before App.make_move(_, move) { move_for(key) == move }
 
+  // It's judged as of when it was pressed, and not as of the last frame.
+  claim before App.make_move(_, _) { App.catch_up returned _ }
+
   app.catch_up(ui.elapsed())
   match (app.screen(), key) {
     (:orders, :up | :char('k')) => app.choose(-1)

@@ -124,6 +124,16 @@ test "striking as the ball reaches YOU holds any pace, and is never a fault" {
   }
 }
 
+test "a blow just after the sledge has landed is in turn, even before that has been drawn" {
+  var game = at_the_anvil()
+  _ = game.press(" ")
+  _ = game.wait(800ms)
+  game.session.advance(90ms)
+  expect game.screen().contains("SLEDGE: light")
+  game.session.advance(10ms)
+  expect game.press(" ").contains("Faults 0") and game.app.job.helper.blows == [0s, 900ms]
+}
+
 test "a swing is still shown after the bar has gone to the fire" {
   var game = at_the_anvil()
   expect game.press(" f").contains("SLEDGE: light")
