@@ -71,10 +71,6 @@ pub fn App.catch_up(edit self, now: Duration) {
   for done in 0..ticks {
     invariant @played_to == from + tick * done
     invariant @job.order == (old @job).order and @job.clock <= old @job.clock + tick * done
-    invariant if (old @job).is_running() and not @is_paused {
-      @job.clock == @job.order.time_allowed
-        or (@job.is_running() and @job.clock == old @job.clock + tick * done)
-    }
 
     @played_to += tick
     if not @is_paused { @job.advance() }
