@@ -25,7 +25,7 @@
 - No section gets thinner or narrower than 2 units. There's no upper limit, but a tall heap is drawn cut off.
 - What a blow moves falls evenly from its full force at 1200°C to nothing at 600°C, and is rounded up to a whole unit. The header gives the heat of the section under the hammers, rounded up to 10°C.
 - Slight sections cool sooner, and the one on the anvil cools twice as fast.
-- The fit is the share of a new bar's misfit that has been put right. Neither it nor the score goes below 0.
+- The fit is the share of a new bar's misfit that has been put right, rounded down. Only the units by which a spot is more than 2 off the pattern are misfit. Neither the fit nor the score goes below 0.
 - When time is up, the piece is scored as it is.
 - The game stands still while the terminal is too small.
 - Best scores last until the program ends. Nothing is saved.

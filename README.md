@@ -31,15 +31,32 @@ Your own hammer moves 2. Every blow moves less as the iron cools, and nothing at
 Each percent of fit earns 10 points. Each spare second earns up to 3, in proportion to the fit, and each blow out of turn costs 5.
 
 ## What's proved
+These hold for every move and every tick of any job.
 - No blow makes or loses metal, or cuts through the bar. Each pattern takes exactly one bar's metal.
-- A blow changes only its own section and the next ones. On a given spot, a harder blow or more heat never moves less, and black iron doesn't move.
-- Each swing takes its pace from your last three blows alone, and quicker blows never make it slower or softer.
-- The sledge moves metal only at the end of a swing that has lasted its whole beat, at least 0.4 seconds, and with that swing's force. None of your moves hurries or alters a swing. If the program stalls, one step of the game takes in no more than 0.1 seconds.
-- You get at most one blow between two of the sledge's, and a blow out of turn moves nothing.
-- The bar gets hotter only in the fire, and the clock runs there too.
-- The fit is 100% just when every number is within 2. With the same time and faults, a higher fit never scores less, and an unworked bar scores nothing.
+- A blow changes only the section under the hammers and the next ones, by just the units that NOTES.md gives. Nothing else moves metal. On a given spot, a harder blow or more heat never moves less, and black iron doesn't move.
+- Each swing takes its pace from your last three blows alone, and quicker blows never make it slower or softer. When the helper starts a swing or rests depends only on when you struck, and on whether the bar is in the fire.
+- The sledge moves metal only at the end of a swing that has lasted its whole beat, at least 0.4 seconds, and with that swing's force. None of your moves hurries or alters a swing.
+- You get at most one blow between two of the sledge's. A blow in turn always counts, and one out of turn moves nothing and is a fault. Nothing else is a fault, and only you slide or turn the bar.
+- The bar gets hotter only in the fire. It goes there only when you reheat it, and comes out at full heat after five seconds on the clock.
+- The fit is 100% just when every number is within 2. If one shape is nowhere further from the pattern than another, or has fewer units that are out by more than 2, its fit is no lower.
+- The game's score is the points given above. For the same order, a job with no lower a fit, no more time and no more faults never scores less. An unworked bar scores nothing.
+- A key makes at most one move, and neither moves nor time reach a paused job. The job keeps up with the time that it's told, except that after a stall one step takes in no more than 0.1 seconds.
+
+These are proved of what the game asks to have drawn. That it's put in the right place, and that nothing is drawn over it, is only tested.
+- YOU is lit just when it's your turn and the bar is on the anvil.
+- The ball goes out evenly over each swing, and comes back evenly over one beat of your pace. Every frame of the forge that has a swing names its weight.
+- The header has the fit, the faults and the heat of the section under the hammers. That's 600°C or less just when the iron won't move.
+- The score screen has the job's own fit and score. On both screens, each picture is made from the right face of the bar and of its pattern.
 
 ## What's only tested
-That the screen shows each swing, and all else that's drawn; the keys, pausing and best scores; when the helper starts a swing or rests; how fast the bar cools and reheats; and the fit of a piece that's partly done. Simulated smiths play every order, to check that it can be finished and that easing off and reheating pay. One script plays the built program on a pseudo-terminal.
+- The rest of what's drawn: the hammers, the gauges and their marked spot, the outlines, the time left and the advice. A restless smith plays each order to its end, and at hundreds of moments the screen is checked against the job, and against what happens next. Of the outlines there are only a few examples, and the sparks are hardly tested.
+- That striking as the ball reaches YOU holds each pace.
+- Which key does what, that the game is told the real time, and that it stands still in a small terminal.
+- The forces in the table above, and that a new order starts with a new bar.
+- That each finished job reaches the order book. Keeping the better of two scores there is proved.
+- The balance. Simulated smiths play every order, to check that it can be finished and that easing off and reheating pay.
 
-Indexes and arithmetic that the compiler couldn't prove safe are checked as the game runs.
+One script plays the built program on a pseudo-terminal.
+
+## What's checked as it runs
+Indexes and arithmetic that the compiler couldn't prove safe. The proofs are about calls that return, so they don't rule out a panic at one of those checks.
