@@ -1,12 +1,13 @@
 // The colors of the smithy. It paints its own dark background, so that hot iron shows on any
-// terminal.
+// terminal. One with 16 or 256 colors is sent the nearest that it has, so these have to stay apart
+// there too.
 import extra/tui { Color, Style }
 import ./bar { Heat, black_heat, degree }
 
 pub const dark: Color = :rgb(18, 16, 16)
 pub const chalk: Color = :rgb(110, 160, 235)
-pub const chalk_shadow: Color = :rgb(38, 62, 110)
-pub const surplus: Color = :rgb(255, 244, 214)
+pub const chalk_shadow: Color = :rgb(30, 62, 140)
+pub const surplus: Color = :rgb(255, 250, 236)
 pub const cold_iron: Color = :rgb(140, 146, 156)
 
 pub fn ink(color: Color) -> Style { Style { color, background: dark } }
@@ -26,7 +27,7 @@ pub fn glow(heat: Heat) -> Color {
 
 table glow_at(degrees: Int) -> Color {
   0..=600     => :rgb(84, 80, 84)
-  601..=675   => :rgb(112, 44, 40)
+  601..=675   => :rgb(112, 34, 30)
   676..=750   => :rgb(150, 30, 26)
   751..=825   => :rgb(188, 36, 22)
   826..=900   => :rgb(218, 62, 20)
