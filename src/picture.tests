@@ -49,3 +49,33 @@ test "a number is green just when it's within two of zero" {
   expect color
     == if excess > 2 { surplus } else if excess < -2 { chalk } else { palette.good.color }
 }
+
+// How many eighths of a cell have this color, in the whole frame.
+fn area_of(color: Color, frame: Frame) -> Int {
+  var area = 0
+  for run in frame.runs().join([]) {
+    (lower, upper) = if run.style.reverse {
+      (run.style.background, run.style.color)
+    } else {
+      (run.style.color, run.style.background)
+    }
+
+    for glyph in run.text.chars {
+      depth = " ▁▂▃▄▅▆▇".char_list().find(glyph) else 8
+      if lower == color { area += depth }
+      if upper == color { area += 8 - depth }
+    }
+  }
+
+  area
+}
+
+test "from above, a spot that's six units too narrow has some blue" {
+  var worked = bar.Bar.new(), frame = Frame.new((2, 6))
+  _ = worked.strike(7, :flat, 4)
+  expect Order.chisel.excess(worked.shape, :edge, 7) == -6
+
+  // Only the middle of that section falls inside the frame.
+  picture_of(:chisel, worked.shape, :edge).draw_from_above(edit frame, -7 * section_columns - 1, 0)
+  expect area_of(chalk_shadow, frame) > 0
+}
