@@ -79,3 +79,29 @@ test "from above, a spot that's six units too narrow has some blue" {
   picture_of(:chisel, worked.shape, :edge).draw_from_above(edit frame, -7 * section_columns - 1, 0)
   expect area_of(chalk_shadow, frame) > 0
 }
+
+test "every spot is drawn at its size, and pale or blue if it's over or under by more than two" {
+  is_from_above = each(false, true)
+  for wanted in bar.thinnest..=48 {
+    for metal in bar.thinnest..=48 {
+      picture = Picture {
+        metal: [metal; section_count],
+        wanted: [wanted; section_count],
+        colors: [palette.cold_iron; section_count],
+      }
+
+      var frame = Frame.new((1, 6))
+      if is_from_above {
+        picture.draw_from_above(edit frame, 0, 0)
+      } else {
+        picture.draw_from_side(edit frame, 0, 5, 6)
+      }
+
+      (pale, blue) = (area_of(surplus, frame), area_of(chalk_shadow, frame))
+      expect area_of(palette.cold_iron, frame) + pale
+        == if is_from_above { metal.round_up(2) } else { metal }
+      expect if pale > 0 { metal > wanted } else { metal <= wanted + 2 }
+      expect if blue > 0 { metal < wanted } else { metal >= wanted - 2 }
+    }
+  }
+}
