@@ -70,13 +70,15 @@ pub fn Picture.draw_gauge(self, edit frame: Frame, left: Int, row: Int, marked: 
   }
 }
 
-// One column of the picture, in eighths of a row.
-data Stack { metal: Int, wanted: Int, color: Color }
+// One column of the picture, in eighths of a row. `is_fit` is judged before any scaling.
+data Stack { metal: Int, wanted: Int, is_fit: Bool, color: Color }
 
 fn Picture.stack_at(self, column: Int) -> Stack {
+  (metal, wanted) = (smoothed(@metal, column), smoothed(@wanted, column))
   Stack {
-    metal: smoothed(@metal, column),
-    wanted: smoothed(@wanted, column),
+    metal,
+    wanted,
+    is_fit: (metal - wanted).abs() <= tolerance,
     color: @colors[column / section_columns],
   }
 }
@@ -96,7 +98,7 @@ fn smoothed(profile: Profile, column: Int) -> Int {
 // A character has two colors, so a cell is `depth` eighths of one, and the rest of another.
 type Cell = solid(glyph: Text, style: Style) | split(depth: Int, inner: Color, outer: Color)
 
-// The shaded glyphs tell surplus and missing metal apart where there's no color.
+// Where there's no color, the shaded glyphs tell whole cells of surplus and missing metal apart.
 fn Stack.cell(self, level: Int) -> Cell? {
   metal = (@metal - 8 * level).clamp(0, 8)
   wanted = (@wanted - 8 * level).clamp(0, 8)
@@ -107,9 +109,11 @@ fn Stack.cell(self, level: Int) -> Cell? {
     (0, 8) => :solid("░", Style { color: chalk_shadow, background: chalk_shadow })
     (8, _) => :split(wanted, @color, surplus)
     (0, _) => :split(wanted, chalk_shadow, dark)
-    _ if metal > 2 * wanted => :split(metal, surplus, dark)
-    _ if wanted - metal > 8 - wanted => :split(metal, @color, chalk_shadow)
-    else => :split(metal, @color, dark)
+
+    // If both end inside the cell, there's no third color for the gap, so a miss is overstated.
+    _ if @is_fit and 0 < wanted < 8 => :split(metal, @color, dark)
+    _ if metal > wanted => :split(metal, surplus, dark)
+    else => :split(metal, @color, chalk_shadow)
   }
 }
 
