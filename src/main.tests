@@ -1,6 +1,7 @@
 // These tests run the real main on a fake terminal. Time is simulated, so waiting takes no time.
 import sockets { FakeSignals }
 import system { FakeEnv, FakeLog, FakeStdin, FakeStdout }
+import tasks
 import unix { FakeTerminal }
 
 with Env = FakeEnv.new(),
@@ -35,4 +36,37 @@ test "the terminal is put back after SIGTERM" {
 test "it says so if there's no terminal" {
   Terminal.attached = false
   expect main() == 1 and Log.lines.any(line => line.contains("can't use the terminal"))
+}
+
+// A terminal that takes no output between these times, as after Scroll Lock.
+type FrozenTerminal { from: MonotonicTime, until: MonotonicTime }
+
+FrozenTerminal is Stdout {
+  forward write, flush
+
+  fn write_unbuffered(self, data: [u8], more_ms: Int) -> Stdout.write_unbuffered {
+    now = Clock.monotonic()
+    if @from <= now < @until { _ = tasks.sleep(@until - now) }
+    Stdout.write_unbuffered(data, more_ms)
+  }
+}
+
+// Strikes once, and has the terminal freeze for a while. Returns the game as it is `after` that.
+fn played_through_freeze(from: Duration, length: Duration, after: Duration) -> App {
+  run_as_written()
+  Stdin.after(1s, "\r ")
+  Stdin.after(1s + from + length + after, "q")
+
+  var app = App.new()
+  start = Clock.monotonic() + 1s + from
+  with Stdout = FrozenTerminal { from: start, until: start + length } {
+    _ = run_on_screen(edit app)
+  }
+
+  app
+}
+
+test "a swing doesn't land while the terminal is frozen" {
+  job = played_through_freeze(from: 100ms, length: 10s, after: 100ms).job
+  expect job.helper.swing() is not none and job.last_impact == :hand(2)
 }
