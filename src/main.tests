@@ -70,3 +70,23 @@ test "a swing doesn't land while the terminal is frozen" {
   job = played_through_freeze(from: 100ms, length: 10s, after: 100ms).job
   expect job.helper.swing() is not none and job.last_impact == :hand(2)
 }
+
+test "however the terminal freezes, at most 0.1 seconds go by unseen, and the game then goes on" {
+  from = each(100ms, 790ms, 1300ms, 1810ms)
+  length = each(0s, 60ms, 300ms, 520ms, 3s)
+
+  // A player may well keep pressing keys at a frozen screen.
+  if each(false, true) {
+    for press in 1..length / 70ms { Stdin.after(1s + from + 70ms * press, "j") }
+  }
+
+  seen = from + 500ms
+  frame_time = 20ms  // A freeze is only noticed at the next frame, and so is its end.
+  clock = played_through_freeze(from, length, after: 500ms).job.clock
+  expect seen - frame_time <= clock <= seen + min(length, 100ms + frame_time)
+}
+
+test "P pauses the game behind a frozen terminal" {
+  Stdin.after(3s, "p")
+  expect played_through_freeze(from: 100ms, length: 5s, after: 1s).is_paused
+}
