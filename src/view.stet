@@ -30,20 +30,19 @@ table key_help(screen: Screen) -> Str {
   :score  => "R forge it again  N next order  Q quit"
 }
 
-pub fn show(edit app: App) {
+// `is_frozen` says that the terminal has yet to take an earlier frame.
+pub fn show(edit app: App, is_frozen: Bool = false) {
   ui.with_size((columns, rows) => {
     has_room = columns >= stage_columns and rows >= stage_rows
+    is_seen = has_room and not is_frozen
     ui.intercept_keys(event => {
       :key(pressed, :plain) = event else return false
       key = without_case(pressed)
-      if key is :char('q') { ui.quit() } else if has_room { press(edit app, key) }
+      if key is :char('q') { ui.quit() } else if has_room { press(edit app, key, is_seen) }
       true
     })
 
-    // The game stands still while it can't be seen.
-    if ui.every("frame", frame_time) {
-      if has_room { app.catch_up(ui.elapsed()) } else { app.skip_to(ui.elapsed()) }
-    }
+    if ui.every("frame", frame_time) { keep_time(edit app, is_seen) }
 
     if has_room {
       ui.canvas((edit frame) => draw(edit frame, app))
@@ -53,19 +52,30 @@ pub fn show(edit app: App) {
   })
 }
 
+fn keep_time(edit app: App, is_seen: Bool) {
+  // The game stands still while it can't be seen.
+  claim if is_seen { App.catch_up returned _ } else { app.job == old app.job }
+
+  if is_seen { app.catch_up(ui.elapsed()) } else { app.skip_to(ui.elapsed()) }
+}
+
 fn without_case(key: Key) -> Key {
   if key is :char(char) { :char(char.lower_ascii()) } else { key }
 }
 
-fn press(edit app: App, key: Key) {
+fn press(edit app: App, key: Key, is_seen: Bool) {
   // A key makes no move but its own, and makes that only once.
   claim App.make_move.calls.size <= 1
   claim before App.make_move(_, move) { move_for(key) == move }
 
-  // It's judged as of when it was pressed, and not as of the last frame.
-  claim before App.make_move(_, _) { App.catch_up returned _ }
+  // It's judged as of when it was pressed, and not as of the last frame, unless time stands still.
+  claim before App.make_move(_, _) {
+    if is_seen { App.catch_up returned _ }
+  }
 
-  app.catch_up(ui.elapsed())
+  claim if not is_seen { App.catch_up never called }
+
+  keep_time(edit app, is_seen)
   match (app.screen(), key) {
     (:orders, :up | :char('k')) => app.choose(-1)
     (:orders, :down | :char('j')) => app.choose(1)
