@@ -22,6 +22,10 @@ pub fn App.new() -> App { App { job: Job.new(:chisel) } }
 pub type Screen = orders | forge | score
 
 pub fn App.screen(self) -> Screen {
+  // Once an order has been taken, the forge is shown for just as long as the job is open.
+  claim (result is :orders) == @is_choosing
+  claim (result is :forge) == (not @is_choosing and @job.is_open())
+
   if @is_choosing { :orders } else if @job.is_over() { :score } else { :forge }
 }
 

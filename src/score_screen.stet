@@ -59,4 +59,8 @@ pub fn draw(edit frame: Frame, job: Job) {
   frame.put(1, 21, verdict(fit), plain)
 }
 
-fn sum_line(label: Str, points: Int) -> Text { label.pad_end(18) + "{points}".pad_start(8) }
+fn sum_line(label: Str, points: Int) -> Text {
+  claim result.starts_with(label) and result.ends_with("{points}")
+
+  label.pad_end(18) + "{points}".pad_start(8)
+}

@@ -36,6 +36,8 @@ pub fn show(edit app: App, is_frozen: Bool = false) {
     has_room = columns >= stage_columns and rows >= stage_rows
     is_seen = has_room and not is_frozen
     ui.intercept_keys(event => {
+      claim App.make_move.calls.size <= 1
+
       :key(pressed, :plain) = event else return false
       key = without_case(pressed)
       if key is :char('q') { ui.quit() } else if has_room { press(edit app, key, is_seen) }
