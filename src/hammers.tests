@@ -42,3 +42,24 @@ test "each swing's weight is on the screen for all of its beat, at every pace" {
 
   expect seen.size == 3
 }
+
+test "sparks fly just when metal moved, and stay between the header and the bar" {
+  units = each(0..=Pace.quick.force)
+  (impact, moved) = each(
+    (Impact.hand(units), units),
+    (Impact.sledge(:quick, units), units),
+    (Impact.bare_anvil, 0),
+    (Impact.out_of_turn, 0),
+  )
+
+  for row in highest_row..=8 {
+    for ms in 0..spark_time.ms() by 10 {
+      var frame = Frame.new((80, 12))
+      draw_sparks(edit frame, impact, Duration.from_ms(ms), column, row)
+      screen = frame.text()
+      sparks = screen.lines().map(line => line.count("*") + line.count("·"))
+      expect min(moved, 1) <= sparks.sum() <= moved
+      for at, count in sparks { expect count == 0 or 1 <= at <= row }
+    }
+  }
+}
