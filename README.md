@@ -4,7 +4,7 @@ A blacksmithing game for the terminal. You and a helper with a sledge strike on 
     stet build
     tmp/main
 
-It needs a terminal of at least 80 by 24, and looks best in full color.
+It needs a terminal of at least 80 by 24, and looks best in full color. With no color at all, go by the numbers and not the picture.
 
 ## How to play
 | Key | In the forge |
@@ -40,18 +40,20 @@ These hold for every move and every tick of any job.
 - The bar gets hotter only in the fire. It goes there only when you reheat it, and comes out at full heat after five seconds on the clock.
 - The fit is 100% just when every number is within 2. If one shape is nowhere further from the pattern than another, or has fewer units that are out by more than 2, its fit is no lower.
 - The game's score is the points given above. For the same order, a job with no lower a fit, no more time and no more faults never scores less. An unworked bar scores nothing.
-- A key makes at most one move, and neither moves nor time reach a paused job. The job keeps up with the time that it's told, except that after a stall one step takes in no more than 0.1 seconds.
+- A key makes at most one move, and neither moves nor time reach a paused job. The job keeps up with the time that it's told, except that after a stall one step takes in no more than 0.1 seconds. The forge doesn't give way to the score until the job has ended.
 
 These are proved of what the game asks to have drawn. That it's put in the right place, and that nothing is drawn over it, is only tested.
 - YOU is lit just when it's your turn and the bar is on the anvil.
 - The ball goes out evenly over each swing, and comes back evenly over one beat of your pace. Every frame of the forge that has a swing names its weight.
-- The header has the fit, the faults and the heat of the section under the hammers. That's 600°C or less just when the iron won't move.
+- The header has the fit, the faults and the heat of the section under the hammers. That's 600°C or less just when the iron is too cold to move.
 - The score screen has the job's own fit and score. On both screens, each picture is made from the right face of the bar and of its pattern.
 
 ## What's only tested
-- The rest of what's drawn: the hammers, the gauges and their marked spot, the outlines, the time left and the advice. A restless smith plays each order to its end, and at hundreds of moments the screen is checked against the job, and against what happens next. Of the outlines there are only a few examples, and the sparks are hardly tested.
+- The rest of what's drawn: the hammers, the gauges and their marked spot, the outlines, the time left and the advice. A restless smith plays each order to its end, and at hundreds of moments the screen is checked against the job, and against what happens next.
+- That a spot of any size up to 48 units is drawn at that size, with pale or blue if it doesn't fit. The curves between sections have only a few examples.
+- That the picture's colors keep their meanings with 16, 256 or all colors.
 - That striking as the ball reaches YOU holds each pace.
-- Which key does what, that the game is told the real time, and that it stands still in a small terminal.
+- Which key does what, that the game is told the real time, and that it stands still in a small or frozen terminal.
 - The forces in the table above, and that a new order starts with a new bar.
 - That each finished job reaches the order book. Keeping the better of two scores there is proved.
 - The balance. Simulated smiths play every order, to check that it can be finished and that easing off and reheating pay.
