@@ -1,14 +1,8 @@
 # Notes
 
 ## Open questions about the spec
-- **Does a quick pace mean hard blows or light ones?** The spec doesn't say. Here quicker is harder, so rough work is hurried and finishing is calm.
-- **Is the hook bent?** The spec only has blows that squeeze, so nothing bends. The hook is a thin strap, whose tip is heaped up until it stands tall.
-- **What does time cost?** Each order has a deadline, and the time that's left earns points.
-- **Should a stall pause the game?** If the program is held up, the game jumps 0.1 seconds and goes on. That can hide most of the sledge's fall, and blows that were typed meanwhile arrive together, as faults. Pausing would prevent both, but would interrupt the game on a busy machine.
-- **Will it be played over a network?** A frame counts as seen once the terminal has taken it, so a link that buffers output, such as ssh, can still hide a swing. The terminal could be asked to confirm each frame, but not all of them answer.
 - **Should "Out of turn!" outlast the sledge's landing?** The landing clears it, so a blow that's just too early costs 5 points with a message that's too brief to read. Keeping it for a second would delay other advice, such as "It fits!".
 - **Is a held key many presses?** Here it is. Holding Space makes a fault at each repeat, and a second Enter in the order book hands in the unworked bar. Faults could be limited to one a swing, and Enter ignored until the first blow.
-- **Does it have to look right with no color?** Under NO_COLOR the numbers are right, but a partly filled cell may follow the pattern and not the metal. That would need a second way of drawing the piece.
 
 ## Rules that must always hold
 1. No blow makes or loses metal, and none cuts through the bar.
@@ -31,7 +25,10 @@
 - What a blow moves falls evenly from its full force at 1200°C to nothing at 600°C, and is rounded up to a whole unit. The header gives the heat of the section under the hammers, rounded up to 10°C.
 - Slight sections cool sooner, and the one on the anvil cools twice as fast.
 - The fit is the share of a new bar's misfit that has been put right, rounded down. Only the units by which a spot is more than 2 off the pattern are misfit. Neither the fit nor the score goes below 0.
-- When time is up, the piece is scored as it is.
+- Nothing bends. The hook is a thin strap, whose tip is heaped up until it stands tall.
+- Each order has a deadline. When time is up, the piece is scored as it is.
+- A stall doesn't pause the game, which jumps at most 0.1 seconds and goes on. Blows typed during one are judged like any others.
 - The game stands still while the terminal is too small, or has yet to take the last frame. So it runs slowly on a link that can't carry about 40 KB a second. Keys still work on a frozen terminal, but only Q on a small one.
+- The forge's upper picture is labeled "Striking the thickness" or "Striking the width", and the lower one "Turn for the width" or "Turn for the thickness". The section under the hammers is in reverse video in the upper row of numbers, and underlined in the lower.
 - A spot that's more than 2 off the pattern is always drawn with some pale or blue, which may overstate the miss by up to a row.
 - Best scores last until the program ends. Nothing is saved.
