@@ -93,6 +93,53 @@ test "a blow out of turn is called out" {
   expect screen.contains("Out of turn!") and screen.contains("Faults 1")
 }
 
+// Plays on until the job's clock reads `time`. That may be between two frames, so it presses a key
+// that does nothing but bring the clock up to date.
+fn Game.wait_until(edit self, time: Duration) -> Text {
+  while @app.job.clock < time {
+    @session.advance(min(time - @app.job.clock, frame_time))
+    _ = @press("x")
+  }
+
+  expect @app.job.clock == time
+  @screen()
+}
+
+fn Game.strike_at(edit self, times: [Duration]) {
+  for time in times {
+    _ = @wait_until(time)
+    _ = @press(" ")
+  }
+}
+
+test "a flurry of blows in one swing is one fault, and the next swing can have its own" {
+  var game = at_the_anvil()
+  game.strike_at([0s])
+  shape = game.app.job.bar.shape
+  game.strike_at([200ms, 400ms, 600ms])
+  expect game.wait_until(890ms).contains("Faults 1 ") and game.app.job.bar.shape == shape
+  _ = game.wait_until(900ms)
+  expect game.app.job.last_impact == :sledge(:slow, 4)
+
+  game.strike_at([1s, 1200ms])
+  expect game.screen().contains("Faults 2 ") and game.app.job.helper.blows == [0s, 1s]
+}
+
+test "holding Space for two seconds is a fault in each of three swings" {
+  var game = at_the_anvil()
+  for ms in 0..2000 by 30 { game.strike_at([Duration.from_ms(ms)]) }
+  expect game.app.job.helper.blows == [0s, 900ms, 1800ms]
+  expect game.app.job.faults == 3
+}
+
+test "blows that were typed during a stall are judged like any others" {
+  var game = at_the_anvil()
+  game.strike_at([0s])
+  game.session.advance(3s)
+  expect game.press("   ").contains("Out of turn!") and not game.app.is_paused
+  expect game.app.job.clock == 100ms and game.app.job.faults == 1
+}
+
 // Lets frames go by until YOU is lit and the ball has reached it, and returns how long that took.
 fn Game.wait_for_cue(edit self) -> Duration {
   for frames in 1..200 {
