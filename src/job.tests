@@ -112,3 +112,20 @@ test "whatever the smith does, blows alternate and swings are shown" (steps: Lis
     }
   }
 }
+
+test "a swing with any blows out of turn costs one fault, at the first" (steps: List<(Move, u8)>) {
+  var job = begun(), spoiled_swings = 0, is_spoiled = false
+  for (move, ticks) in steps {
+    blows = job.helper.blows.size
+    if move is not :hand_in { job.make_move(move) }
+    is_unheard = move is :strike and not job.is_in_fire() and job.helper.blows.size == blows
+    if is_unheard and not is_spoiled { (spoiled_swings, is_spoiled) = (spoiled_swings + 1, true) }
+    expect job.faults == spoiled_swings
+
+    for _ in 0..ticks {
+      job.advance()
+      if job.is_over() { return }
+      if job.helper.swing() is none { is_spoiled = false }
+    }
+  }
+}
