@@ -2,7 +2,7 @@
 
 ## Open questions about the spec
 - **Should "Out of turn!" outlast the sledge's landing?** The landing clears it, so a blow that's just too early costs 5 points with a message that's too brief to read. Keeping it for a second would delay other advice, such as "It fits!".
-- **Is a held key many presses?** Here it is. Holding Space makes a fault at each repeat, and a second Enter in the order book hands in the unworked bar. Faults could be limited to one a swing, and Enter ignored until the first blow.
+- **Is a held key many presses?** Here it is. A second Enter in the order book hands in the unworked bar. Enter could be ignored until the first blow.
 
 ## Rules that must always hold
 1. No blow makes or loses metal, and none cuts through the bar.
@@ -12,6 +12,7 @@
 5. We take turns: I get one blow between two of the helper's, and a blow out of turn moves nothing.
 6. The bar only gets hotter in the fire, and the clock runs while it's there.
 7. A closer fit never scores less, and a bar that I haven't worked scores nothing.
+8. One swing of the sledge never costs me more than one fault, and my first blow out of turn in it always costs that one.
 
 ## Other rules
 - The clock and the cooling start at the first blow. F does nothing before it.

@@ -28,7 +28,7 @@ The ball on the track shows whose beat it is. Strike as it reaches YOU to hold t
 
 Your own hammer moves 2. Every blow moves less as the iron cools, and nothing at 600°C.
 
-Each percent of fit earns 10 points. Each spare second earns up to 3, in proportion to the fit, and each blow out of turn costs 5.
+Each percent of fit earns 10 points. Each spare second earns up to 3, in proportion to the fit, and each fault costs 5. Your first blow out of turn during a swing is a fault, and any more before that swing lands cost nothing.
 
 ## What's proved
 These hold for every move and every tick of any job.
@@ -36,7 +36,7 @@ These hold for every move and every tick of any job.
 - A blow changes only the section under the hammers and the next ones, by just the units that NOTES.md gives. Nothing else moves metal. On a given spot, a harder blow or more heat never moves less, and black iron doesn't move.
 - Each swing takes its pace from your last three blows alone, and quicker blows never make it slower or softer. When the helper starts a swing or rests depends only on when you struck, and on whether the bar is in the fire.
 - The sledge moves metal only at the end of a swing that has lasted its whole beat, at least 0.4 seconds, and with that swing's force. None of your moves hurries or alters a swing.
-- You get at most one blow between two of the sledge's. A blow in turn always counts, and one out of turn moves nothing and is a fault. Nothing else is a fault, and only you slide or turn the bar.
+- You get at most one blow between two of the sledge's. A blow in turn always counts, and one out of turn moves nothing and doesn't set the pace. The first of those in each swing is a fault. Nothing else is a fault, and only you slide or turn the bar.
 - The bar gets hotter only in the fire. It goes there only when you reheat it, and comes out at full heat after five seconds on the clock.
 - The fit is 100% just when every number is within 2. If one shape is nowhere further from the pattern than another, or has fewer units that are out by more than 2, its fit is no lower.
 - The game's score is the points given above. For the same order, a job with no lower a fit, no more time and no more faults never scores less. An unworked bar scores nothing.

@@ -94,7 +94,8 @@ test "YOU is lit just when a blow would be heard, and then it's no fault" {
     struck.make_move(:strike)
     is_lit = lit_in(drawn(job), beat_row).any(((_, text)) => text == "YOU")
     expect is_lit == (struck.helper.blows.size > job.helper.blows.size)
-    expect (struck.faults > job.faults) == (not is_lit and not job.is_in_fire())
+    expect (struck.faults > job.faults)
+      == (not is_lit and not job.is_in_fire() and not job.is_swing_faulted)
   }
 }
 

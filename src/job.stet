@@ -19,7 +19,8 @@ pub type Job {
   pub readonly face: Face = :flat,
   pub readonly clock: Duration = 0s,
   pub readonly fire_left: Duration = 0s,
-  pub readonly faults: Size = 0,  // blows out of turn
+  pub readonly faults: Size = 0,                // swings in which there was a blow out of turn
+  pub readonly is_swing_faulted: Bool = false,  // whether the one that's under way is among them
   pub readonly is_handed_in: Bool = false,
   pub readonly last_impact: Impact? = none,
   pub readonly last_impact_time: Duration = 0s,
@@ -29,6 +30,8 @@ pub type Job {
   // A bar that's in the fire has long enough left there to come out at full heat.
   claim 0s <= @fire_left <= reheat_time and @fire_left.micros() % tick.micros() == 0
   claim if @fire_left > 0s { @bar.is_hot_within(@fire_left) }
+  // One swing's fault never excuses a blow in the next.
+  claim if @is_swing_faulted { @helper.stance is :swinging(_) }
 
 pub fn Job.new(order: Order) -> Job {
   claim result.order == order and result.bar.shape == bar.stock
@@ -98,12 +101,14 @@ pub fn Job.make_move(edit self, move: Move) {
   claim if before.helper.has_smith_struck { @bar == before.bar and @helper.has_smith_struck }
   claim if @bar != before.bar { @helper.has_smith_struck }
 
-  // A fault is a blow on the anvil that's out of turn, and nothing else is.
+  // A fault is a swing's first blow on the anvil that's out of turn, and nothing else is.
   spec is_swung = move is :strike and before.is_open() and before.is_on_anvil()
-  spec is_fault = is_swung and not before.helper.is_smiths_turn()
-  claim @faults == before.faults + if is_fault { 1 } else { 0 }
+  spec is_out_of_turn = is_swung and not before.helper.is_smiths_turn()
+  claim @faults
+    == before.faults + if is_out_of_turn and not before.is_swing_faulted { 1 } else { 0 }
+  claim @is_swing_faulted == (before.is_swing_faulted or is_out_of_turn)
   claim if is_swung {
-    (@last_impact is some(:out_of_turn)) == is_fault and @last_impact_time == @clock
+    (@last_impact is some(:out_of_turn)) == is_out_of_turn and @last_impact_time == @clock
   } else {
     @last_impact == before.last_impact and @last_impact_time == before.last_impact_time
   }
@@ -140,7 +145,8 @@ fn Job.strike(edit self) {
     moved = @bar.strike(@at, @face, hand_force)
     @record(:hand(moved))
   } else {
-    @faults += 1
+    if not @is_swing_faulted { @faults += 1 }
+    @is_swing_faulted = true
     @record(:out_of_turn)
   }
 }
@@ -169,6 +175,9 @@ pub fn Job.advance(edit self) {
     @helper.swing() == Swing { ..swing, aloft: swing.aloft + tick }
       and @helper.has_smith_struck == before.helper.has_smith_struck
   }
+
+  // A swing keeps its fault until it lands.
+  claim @is_swing_faulted == (before.is_swing_faulted and @helper.swing() is not none)
 
   // Only the fire heats the bar.
   claim if before.is_on_anvil() {
@@ -220,6 +229,7 @@ pub fn Job.advance(edit self) {
 }
 
 fn Job.land_sledge(edit self, pace: Pace) {
+  @is_swing_faulted = false
   if @is_in_fire() { return @record(:bare_anvil) }
   moved = @bar.strike(@at, @face, pace.force)
   @record(:sledge(pace, moved))

@@ -62,7 +62,7 @@ test "reheating takes five seconds, in which no blow reaches the bar" {
 test "faults, slides and turns don't change when or how the helper swings" {
   var calm = begun(), flustered = begun()
   for _ in 0..25 { flustered.make_move(:strike) }
-  expect flustered.faults == 25
+  expect flustered.faults == 1
   for _ in 0..7s / tick {
     flustered.make_move(if flustered.at > 0 { Move.slide_right } else { Move.turn })
     calm.advance()

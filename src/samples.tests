@@ -9,7 +9,8 @@ import ./tempo { Pace }
 const gaps = [0s, 1200ms, 1900ms, 0s, 850ms, 9s]
 
 // Follows a restless smith through a whole job, and returns it as it is every so often. The smith
-// wanders from end to end, and lets the bar go black before reheating it.
+// wanders from end to end, and lets the bar go black before reheating it. The last moment
+// is from another job, with far more faults.
 pub fn moments_of(order: Order) -> List<Job> {
   var job = Job.new(order), rng = random.new(1), moments = [job] + List<Job>()
   var goal = 0, next_blow = 0s
@@ -30,7 +31,18 @@ pub fn moments_of(order: Order) -> List<Job> {
     for _ in 0..=rng.below(20) { job.advance() }
   }
 
-  moments
+  moments + [with_space_held(order)]
+}
+
+// It takes most of a job to run up a hundred faults.
+fn with_space_held(order: Order) -> Job {
+  var job = Job.new(order)
+  while job.time_left() > 2s {
+    job.make_move(:strike)
+    job.advance()
+  }
+
+  job
 }
 
 test "the moments have every spot and pace, many faults, black iron and the fire" {
