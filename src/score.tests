@@ -1,6 +1,5 @@
-import ./bar { Face, Section, section_count }
-import ./job { Move }
 import ./order { Order }
+import ./smith { next_move }
 import ./tempo { Pace }
 import ./ticks { tick }
 
@@ -27,35 +26,6 @@ test "each verdict is given from its own fit up" {
 // One stray blow changes the rest of a job, so each way of working is tried by ten smiths, who
 // differ in how many ms they take over a key.
 const key_times = [160, 170, 180, 190, 200, 210, 220, 230, 240, 250]
-
-// The highest spot that isn't too far to go.
-fn best_spot(job: Job) -> (Face, Section) {
-  var best = (job.face, job.at), best_worth = Int.min_value()
-  for face in Face.all {
-    for at in 0..section_count {
-      keys = (at - job.at).abs() + if face == job.face { 0 } else { 1 }
-      worth = 2 * job.order.excess(job.bar.shape, face, at) - keys
-      if worth > best_worth { (best, best_worth) = ((face, at), worth) }
-    }
-  }
-
-  best
-}
-
-fn next_move(job: Job, pace: Pace, reheats: Bool) -> Move? {
-  if job.order.fit(job.bar.shape) == 100 { return :hand_in }
-  if job.is_in_fire() { return none }
-  if reheats and job.bar.heat[job.at] < 750 * bar.degree { return :reheat }
-
-  is_due = job.helper.blows.last().map(last => job.clock - last >= pace.beat * 2) else true
-  is_high = job.order.excess(job.bar.shape, job.face, job.at) > 0
-  if is_due and is_high and job.can_strike() { return :strike }
-
-  (face, at) = best_spot(job)
-  if at > job.at { return :slide_left }
-  if at < job.at { return :slide_right }
-  if face != job.face { :turn } else { none }
-}
 
 // Works at the pace `roughing` until the fit reaches 70%, and then at the pace `finishing`.
 fn forged(order: Order, roughing: Pace, finishing: Pace, reheats: Bool = true) -> List<Job> {
