@@ -2,6 +2,7 @@ import ./bar { Section, section_count }
 import ./job { Move }
 import ./order { Order, pattern }
 import ./samples { moments_of }
+import ./smith { next_move }
 
 fn drawn(job: Job) -> Frame {
   var frame = Frame.new((80, 24))
@@ -165,6 +166,29 @@ test "the advice calls the iron black just where it won't move" {
     is_quiet = job.has_begun() and not job.is_in_fire() and job.clock - job.last_impact_time >= 1s
     if is_quiet or text.contains("black") { expect text.contains("black") == is_black }
   }
+}
+
+// A chisel whose fit has just been brought to 100% by the smith's own blow, and not by the sledge.
+fn fitted_by_hand() -> Job {
+  for ticks_per_key in 16..=25 {
+    var job = Job.new(:chisel)
+    while not job.is_over() and job.order.fit(job.bar.shape) < 100 {
+      if next_move(job, :steady, reheats: true) is some(move) { job.make_move(move) }
+      if job.order.fit(job.bar.shape) == 100 { return job }
+      for _ in 0..ticks_per_key { job.advance() }
+    }
+  }
+
+  panic("no smith made it fit with a blow of their own")
+}
+
+test "the warning doesn't hide that the piece fits" {
+  var job = fitted_by_hand()
+  for _ in 0..10 { job.advance() }
+  job.make_move(:strike)
+  expect job.helper.swing() is not none
+  expect words_in(drawn(job), advice_row).join(" ")
+    == "Out of turn! It fits! Press Enter before another blow spoils it."
 }
 
 fn move_to(edit job: Job, at: Section, face: Face) {

@@ -140,6 +140,36 @@ test "blows that were typed during a stall are judged like any others" {
   expect game.app.job.clock == 100ms and game.app.job.faults == 1
 }
 
+test "the warning stays for a second after the latest blow that's too late, though the sledge lands" {
+  var game = at_the_anvil()
+  game.strike_at([0s])
+  _ = game.wait_until(2590ms)
+  shape = game.app.job.bar.shape
+  game.strike_at([2600ms, 2650ms])
+  expect game.app.job.bar.shape == shape and game.app.job.faults == 1
+  for time in [3600ms, 3640ms] { expect game.wait_until(time).contains("Out of turn!") }
+  for time in [3650ms, 3700ms] { expect not game.wait_until(time).contains("Out of turn!") }
+}
+
+test "the warning outlasts a landing and a good blow, and a pause takes none of its second" {
+  var game = at_the_anvil()
+  game.strike_at([0s, 800ms])
+  expect game.wait_until(900ms).contains("Out of turn!")
+  game.strike_at([1s])
+  expect game.wait_until(1100ms).contains("Out of turn!")
+  if each(false, true) {
+    for screen in [game.press("p"), game.wait(10s)] {
+      expect screen.contains("Paused") and not screen.contains("Out of turn!")
+    }
+
+    expect game.press("p").contains("Out of turn!")
+  }
+
+  expect game.wait_until(1700ms).contains("Out of turn!")
+  expect not game.wait_until(1900ms).contains("Out of turn!")
+  expect game.app.job.faults == 1 and game.app.job.helper.blows == [0s, 1s]
+}
+
 // Lets frames go by until YOU is lit and the ball has reached it, and returns how long that took.
 fn Game.wait_for_cue(edit self) -> Duration {
   for frames in 1..200 {
