@@ -191,6 +191,37 @@ test "the warning doesn't hide that the piece fits" {
     == "Out of turn! It fits! Press Enter before another blow spoils it."
 }
 
+// A move, and how many ticks go by after it. Few are needed for a warning to overlap the next.
+type Ticks = Int where 0 <= it <= 101
+type Steps = List<(Move, Ticks)> where it.size <= 12
+
+const fitted = fitted_by_hand()
+
+test "the warning lasts a second whatever follows, and only a pause hides it or the fit" (
+  steps: Steps,
+) {
+  var job = each(fitted, Job.new(:chisel)), warned_until = 0s
+  for (move, ticks) in steps {
+    blows = job.helper.blows.size
+    if move is not :hand_in { job.make_move(move) }
+    is_unheard = move is :strike and not job.is_in_fire() and job.helper.blows.size == blows
+    if is_unheard { warned_until = job.clock + 1s }
+
+    for wait in [0, ticks] {
+      for _ in 0..wait { job.advance() }
+      for is_paused in [false, true] {
+        var frame = Frame.new((80, 24))
+        draw(edit frame, job, is_paused)
+        screen = frame.text()
+        fits = job.order.fit(job.bar.shape) == 100 and not job.is_in_fire()
+        expect screen.contains("Out of turn!") == (job.clock < warned_until and not is_paused)
+        expect screen.contains("It fits!") == (fits and not is_paused)
+        expect screen.contains("Paused") == is_paused
+      }
+    }
+  }
+}
+
 fn move_to(edit job: Job, at: Section, face: Face) {
   if job.face != face { job.make_move(:turn) }
   while job.at != at {
