@@ -1,7 +1,6 @@
 # Notes
 
 ## Open questions about the spec
-- **Should "Out of turn!" outlast the sledge's landing?** The landing clears it, so a blow that's just too early costs 5 points with a message that's too brief to read. Keeping it for a second would delay other advice, such as "It fits!".
 - **Is a held key many presses?** Here it is. A second Enter in the order book hands in the unworked bar. Enter could be ignored until the first blow.
 
 ## Rules that must always hold
@@ -13,12 +12,14 @@
 6. The bar only gets hotter in the fire, and the clock runs while it's there.
 7. A closer fit never scores less, and a bar that I haven't worked scores nothing.
 8. One swing of the sledge never costs me more than one fault, and my first blow out of turn in it always costs that one.
+9. I see "Out of turn!" for a whole second of play after any blow out of turn, unless the job ends first.
 
 ## Other rules
 - The clock and the cooling start at the first blow. F does nothing before it.
 - The pace is slow until the smith has struck three times.
 - A blow in the gap starts the helper's swing at once. Without one, the helper starts it a beat after the last one landed, and rests once the smith has been still for five beats.
 - The smith may still strike during a swing that the helper started alone, but not in its last 150 ms.
+- "Out of turn!" stays for one second of the job's clock after the latest blow out of turn. The pause message takes its place during a pause. It hides all other advice but "It fits!", which is shown beside it. That is never said while the bar is in the fire.
 - The bar can be slid and turned at any time, even in the fire. The sledge hits whatever is under it when it lands.
 - A swing that's under way when the bar goes to the fire lands on the bare anvil. Space does nothing then, and isn't a fault.
 - A third of what a blow moves, rounded down, bulges sideways. The neighbors share the rest, with an odd unit going toward the tip, and an end section gives it all to its one neighbor.

@@ -16,6 +16,8 @@ const above_row = 13
 const beat_row = 20
 const advice_row = 22
 
+const warning = "Out of turn!"
+
 const anvil = ["▝▀▀▀▀▀▜██████████▛▀▘", "     ▗▄▟████████▙▄▖"]
 
 const flames = [
@@ -24,8 +26,9 @@ const flames = [
 ]
 
 pub fn draw(edit frame: Frame, job: Job, is_paused: Bool) {
-  // The header and the beat are in every frame, even in the fire or a pause.
+  // The header, the beat and the advice are in every frame, even in the fire or a pause.
   claim draw_header(job: job) called and hammers.draw_beat(job: job) called
+  claim draw_advice(job: job, is_paused: is_paused) called
 
   // The picture under the hammers is of the face that they'll hit, and the lower one of the other.
   claim any Picture.draw_from_side(shown) returned _ {
@@ -58,8 +61,7 @@ pub fn draw(edit frame: Frame, job: Job, is_paused: Bool) {
   }
 
   hammers.draw_beat(edit frame, job, beat_row)
-  (text, style) = advice(job, is_paused)
-  frame.put(1, advice_row, text, style)
+  draw_advice(edit frame, job, is_paused)
 }
 
 table measure(face: Face) -> Str {
@@ -124,7 +126,28 @@ fn draw_tongs(edit frame: Frame, left: Int) {
   frame.put(left - 12, bar_floor, "━━━━━━━━┻━━━", faint)
 }
 
-fn advice(job: Job, is_paused: Bool) -> (Text, Style) {
+fn draw_advice(edit frame: Frame, job: Job, is_paused: Bool) {
+  // Only a pause hides the warning in the second after a blow out of turn.
+  claim if not is_paused and job.last_out_of_turn_time is some(time) and job.clock < time + 1s {
+    Frame.put(text: "Out of turn!") called
+  }
+
+  // Only a pause or the fire hides that the piece fits.
+  claim if not is_paused
+      and job.is_running()
+      and job.fire_left == 0s
+      and job.order.fit(job.bar.shape) == 100 {
+    Frame.put(text: "It fits! Press Enter before another blow spoils it.") called
+  }
+
+  is_warned = not is_paused and job.last_out_of_turn_time is some(time) and job.clock - time < 1s
+  if is_warned { frame.put(1, advice_row, warning, alarm) }
+  (text, style) = advice(job, is_paused, is_warned)
+  frame.put(if is_warned { warning.size + 2 } else { 1 }, advice_row, text, style)
+}
+
+// If `is_warned`, this follows the warning on its line.
+fn advice(job: Job, is_paused: Bool, is_warned: Bool) -> (Text, Style) {
   // The only good news is that it fits.
   claim if result.1 == palette.good { job.order.fit(job.bar.shape) == 100 }
 
@@ -134,14 +157,14 @@ fn advice(job: Job, is_paused: Bool) -> (Text, Style) {
     ("Paused. Press P to go on.", strong)
   } else if not job.has_begun() {
     ("Slide a + under the hammers. The clock starts at your first blow.", plain)
-  } else if news is some(:out_of_turn) {
-    ("Out of turn! Let the sledge land, and then strike once.", alarm)
+  } else if job.order.fit(job.bar.shape) == 100 and not job.is_in_fire() {
+    ("It fits! Press Enter before another blow spoils it.", palette.good)
+  } else if is_warned {
+    ("Let the sledge land, and then strike once.", alarm)
   } else if news is some(:bare_anvil) {
     ("The sledge rings on the bare anvil.", strong)
   } else if job.is_in_fire() {
     ("In the fire for {job.fire_left.round_up(1s)}. Choose where to strike next.", strong)
-  } else if job.order.fit(job.bar.shape) == 100 {
-    ("It fits! Press Enter before another blow spoils it.", palette.good)
   } else if heat <= black_heat {
     ("The iron is black here, and won't move. Press F to reheat it.", alarm)
   } else if heat <= 750 * degree {

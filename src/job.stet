@@ -24,6 +24,7 @@ pub type Job {
   pub readonly is_handed_in: Bool = false,
   pub readonly last_impact: Impact? = none,
   pub readonly last_impact_time: Duration = 0s,
+  pub readonly last_out_of_turn_time: Duration? = none,
 }
   // The clock stops at the deadline, and not after it.
   claim 0s <= @clock <= @order.time_allowed and @clock.micros() % tick.micros() == 0
@@ -38,6 +39,7 @@ pub fn Job.new(order: Order) -> Job {
   claim result.bar.heat.all(heat => heat == bar.fire_heat) and result.fire_left == 0s
   claim result.helper.blows.is_empty() and result.helper.stance is :resting
   claim result.clock == 0s and result.faults == 0 and not result.is_handed_in
+  claim result.last_out_of_turn_time is none
 
   Job { order, bar: Bar.new(), helper: Helper.new() }
 }
@@ -113,6 +115,10 @@ pub fn Job.make_move(edit self, move: Move) {
     @last_impact == before.last_impact and @last_impact_time == before.last_impact_time
   }
 
+  // Each blow out of turn is remembered, fault or not, until there's another.
+  claim @last_out_of_turn_time
+    == if is_out_of_turn { some(@clock) } else { before.last_out_of_turn_time }
+
   // The bar goes to the fire only when the smith puts it there, and nothing takes it out early.
   spec is_put_in_fire = move is :reheat and before.is_running() and before.is_on_anvil()
   claim @fire_left == if is_put_in_fire { 5s } else { before.fire_left }
@@ -147,6 +153,7 @@ fn Job.strike(edit self) {
   } else {
     if not @is_swing_faulted { @faults += 1 }
     @is_swing_faulted = true
+    @last_out_of_turn_time = @clock
     @record(:out_of_turn)
   }
 }
@@ -159,6 +166,7 @@ pub fn Job.advance(edit self) {
 
   // Time makes none of the smith's moves.
   claim @helper.blows == before.helper.blows and @faults == before.faults
+  claim @last_out_of_turn_time == before.last_out_of_turn_time
   claim @at == before.at and @face == before.face
   claim @is_handed_in == before.is_handed_in and @order == before.order
 

@@ -90,7 +90,8 @@ test "no part of a swing goes by unseen while the terminal is too small" {
 test "a blow out of turn is called out" {
   var game = at_the_anvil()
   screen = game.press("  ")
-  expect screen.contains("Out of turn!") and screen.contains("Faults 1")
+  expect screen.contains("Out of turn! Let the sledge land, and then strike once.")
+  expect screen.contains("Faults 1")
 }
 
 // Plays on until the job's clock reads `time`. That may be between two frames, so it presses a key
@@ -168,6 +169,15 @@ test "the warning outlasts a landing and a good blow, and a pause takes none of 
   expect game.wait_until(1700ms).contains("Out of turn!")
   expect not game.wait_until(1900ms).contains("Out of turn!")
   expect game.app.job.faults == 1 and game.app.job.helper.blows == [0s, 1s]
+}
+
+test "the warning stays when the bar goes to the fire, and the sledge rings on the anvil" {
+  var game = at_the_anvil()
+  game.strike_at([0s, 500ms])
+  expect game.press("f").contains("Out of turn!")
+  expect game.wait_until(1490ms).contains("Out of turn!")
+  screen = game.wait_until(1500ms)
+  expect screen.contains("bare anvil") and not screen.contains("Out of turn!")
 }
 
 // Lets frames go by until YOU is lit and the ball has reached it, and returns how long that took.
