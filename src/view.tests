@@ -265,6 +265,13 @@ test "an order is chosen from the book, which then lists its score" {
   expect game.app.job.order == :chisel
 }
 
+test "Enter twice takes the order, and doesn't hand it in" {
+  var game = Game.new()
+  _ = game.screen()
+  expect line_with(game.press("j\r\r"), "Spoon") == "Spoon Fit 0% Heat 1200°C Faults 0 Time 2:30"
+  expect game.app.job == job.Job.new(:spoon) and game.app.best_scores.is_empty()
+}
+
 type Step = slide_left | slide_right | turn | strike | reheat | enter | pause | again | next | wait
 
 table keys_for(step: Step) -> Str {
