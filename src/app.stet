@@ -26,6 +26,9 @@ pub fn App.screen(self) -> Screen {
   claim (result is :orders) == @is_choosing
   claim (result is :forge) == (not @is_choosing and @job.is_open())
 
+  // No job is scored before the smith has struck a blow.
+  claim if result is :score { @job.helper.blows.size > 0 }
+
   if @is_choosing { :orders } else if @job.is_over() { :score } else { :forge }
 }
 
@@ -96,6 +99,8 @@ fn App.keep_best_score(edit self) {
     is_done = order == @job.order and not @job.is_open()
     @best_scores.get(order) == if is_done { max(had else 0, score_of(@job).total()) } else { had }
   }
+
+  claim if @job.helper.blows.is_empty() { @best_scores == old @best_scores }
 
   if not @job.is_over() { return }
   points = score_of(@job).total()

@@ -31,6 +31,8 @@ pub type Job {
   // A bar that's in the fire has long enough left there to come out at full heat.
   claim 0s <= @fire_left <= reheat_time and @fire_left.micros() % tick.micros() == 0
   claim if @fire_left > 0s { @bar.is_hot_within(@fire_left) }
+  // No job ends before the smith has struck a blow.
+  claim if @helper.blows.is_empty() { not @is_handed_in and @clock == 0s }
   // One swing's fault never excuses a blow in the next.
   claim if @is_swing_faulted { @helper.stance is :swinging(_) }
 
