@@ -1,7 +1,7 @@
 # Notes
 
 ## Open questions about the spec
-- **Is a held key many presses?** Here it is. A second Enter in the order book hands in the unworked bar. Enter could be ignored until the first blow.
+None.
 
 ## Rules that must always hold
 1. No blow makes or loses metal, and none cuts through the bar.
@@ -13,9 +13,10 @@
 7. A closer fit never scores less, and a bar that I haven't worked scores nothing.
 8. One swing of the sledge never costs me more than one fault, and my first blow out of turn in it always costs that one.
 9. I see "Out of turn!" for a whole second of play after any blow out of turn, unless the job ends first.
+10. No job is scored before I've struck a blow.
 
 ## Other rules
-- The clock and the cooling start at the first blow. F does nothing before it.
+- The clock and the cooling start at the first blow. F and Enter do nothing before it.
 - The pace is slow until the smith has struck three times.
 - A blow in the gap starts the helper's swing at once. Without one, the helper starts it a beat after the last one landed, and rests once the smith has been still for five beats.
 - The smith may still strike during a swing that the helper started alone, but not in its last 150 ms.

@@ -39,9 +39,11 @@ test "each order keeps its best score, whether it was handed in or ran out of ti
   expect app.screen() is :score and best > 0
 
   app.start()
+  app.make_move(:strike)
   app.make_move(:hand_in)
   app.choose(1)
   app.start()
+  app.make_move(:strike)
   app.make_move(:hand_in)
   expect app.best_scores == Map.of_pairs([(Order.chisel, best), (Order.spoon, 0)])
 }

@@ -130,7 +130,7 @@ pub fn Job.make_move(edit self, move: Move) {
   claim if before.is_open() {
     @at == (before.at + slide).clamp(0, section_count - 1)
       and (@face != before.face) == (move is :turn)
-      and @is_handed_in == (move is :hand_in)
+      and @is_handed_in == (move is :hand_in and before.is_running())
       and @order == before.order
   } else {
     self == before
@@ -143,7 +143,7 @@ pub fn Job.make_move(edit self, move: Move) {
     :turn => @face = @face.turned()
     :strike => if not @is_in_fire() { @strike() }
     :reheat => if @has_begun() and not @is_in_fire() { @fire_left = reheat_time }
-    :hand_in => @is_handed_in = true
+    :hand_in => if @has_begun() { @is_handed_in = true }
   }
 }
 

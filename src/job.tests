@@ -13,6 +13,7 @@ fn begun() -> Job {
 test "nothing happens until the first blow" {
   var job = Job.new(:chisel)
   job.make_move(:reheat)
+  job.make_move(:hand_in)
   job.wait(10s)
   expect job == Job.new(:chisel)
 }

@@ -261,7 +261,7 @@ test "an order is chosen from the book, which then lists its score" {
   expect line_with(game.screen(), "Hook").starts_with("Hook 2:30 -")
   expect game.press(up).contains("heap up the tip")
   expect line_with(game.press("\r"), "Hook") == "Hook Fit 0% Heat 1200°C Faults 0 Time 2:30"
-  expect line_with(game.press("\rn"), "Hook").starts_with("Hook 2:30 0")
+  expect line_with(game.press(" \rn"), "Hook").starts_with("Hook 2:30 0")
   expect game.app.job.order == :chisel
 }
 
