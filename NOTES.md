@@ -17,6 +17,7 @@ None.
 
 ## Other rules
 - The clock and the cooling start at the first blow. F and Enter do nothing before it.
+- Before the first blow, Esc goes back to the order book, with that order selected and no score recorded. It does nothing in a pause or on the other screens. The forge's line of keys offers it in place of Enter, just while it works.
 - The pace is slow until the smith has struck three times.
 - A blow in the gap starts the helper's swing at once. Without one, the helper starts it a beat after the last one landed, and rests once the smith has been still for five beats.
 - The smith may still strike during a swing that the helper started alone, but not in its last 150 ms.

@@ -38,6 +38,13 @@ pub fn App.choose(edit self, step: Int) {
   @is_choosing = true
 }
 
+// Whether the order that has been taken can still be put back in the book.
+pub fn App.can_go_back(self) -> Bool {
+  claim result == (not @is_choosing and not @is_paused and @job.helper.blows.is_empty())
+
+  @screen() is :forge and not @is_paused and not @job.has_begun()
+}
+
 // Takes a new bar to the anvil.
 pub fn App.start(edit self) {
   @job = Job.new(@job.order)

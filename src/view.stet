@@ -24,10 +24,11 @@ table move_for(key: Key) -> Move? {
   else                                     => none
 }
 
-table key_help(screen: Screen) -> Str {
-  :orders => "↑↓ choose  Enter take the order  Q quit"
-  :forge  => "←→ slide  ↑↓ turn  Space strike  F reheat  Enter hand in  P pause  Q quit"
-  :score  => "R forge it again  N next order  Q quit"
+table key_help(screen: Screen, can_go_back: Bool) -> Str {
+  :orders | _     => "↑↓ choose  Enter take the order  Q quit"
+  :forge  | true  => "←→ slide  ↑↓ turn  Space strike  F reheat  Esc back to orders  P pause  Q quit"
+  :forge  | false => "←→ slide  ↑↓ turn  Space strike  F reheat  Enter hand in  P pause  Q quit"
+  :score  | _     => "R forge it again  N next order  Q quit"
 }
 
 // `is_frozen` says that the terminal has yet to take an earlier frame.
@@ -85,6 +86,7 @@ fn press(edit app: App, key: Key, is_seen: Bool) {
     (:orders, _) => {}
 
     (:forge, :char('p')) => app.toggle_pause()
+    (:forge, :escape) => if app.can_go_back() { app.choose(0) }
     (:forge, _) => if move_for(key) is some(move) { app.make_move(move) }
 
     // The forge's keys do nothing here, since time may run out in the middle of a flurry.
@@ -106,7 +108,7 @@ fn draw(edit frame: Frame, app: App) {
     :score => score_screen.draw(edit stage, app.job)
   }
 
-  stage.put(1, stage_rows - 1, key_help(app.screen()), palette.faint)
+  stage.put(1, stage_rows - 1, key_help(app.screen(), app.can_go_back()), palette.faint)
 
   darken(edit frame)
   frame.put_frame(

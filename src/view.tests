@@ -2,6 +2,7 @@
 const left = "\x1b[D"
 const right = "\x1b[C"
 const up = "\x1b[A"
+const escape = "\x1b"
 
 type Game { app: App, session: ui.Session }
 
@@ -265,14 +266,46 @@ test "an order is chosen from the book, which then lists its score" {
   expect game.app.job.order == :chisel
 }
 
-test "Enter twice takes the order, and doesn't hand it in" {
+test "Enter twice only takes the order, and Esc puts it back unscored" {
   var game = Game.new()
   _ = game.screen()
   expect line_with(game.press("j\r\r"), "Spoon") == "Spoon Fit 0% Heat 1200°C Faults 0 Time 2:30"
   expect game.app.job == job.Job.new(:spoon) and game.app.best_scores.is_empty()
+  expect line_with(game.screen(), "Esc") == "Esc back to orders P pause Q quit"
+
+  expect line_with(game.press(escape), "Spoon").starts_with("Spoon 2:30 -")
+  expect ui.highlighted_text(game.frame()).contains("Spoon")
 }
 
-type Step = slide_left | slide_right | turn | strike | reheat | enter | pause | again | next | wait
+test "after the first blow Esc does nothing, and Enter hands the piece in" {
+  var game = at_the_anvil()
+  screen = game.press(" ")
+  expect game.press(escape) == screen and not screen.contains("Esc")
+  _ = game.wait_until(100ms)
+  scored = game.press("\r")
+  expect line_with(scored, "Fit") == "Fit 0% 0" and line_with(scored, "Score") == "Score 0"
+}
+
+test "Esc from a second try at an order keeps the first one's score" {
+  var game = at_the_anvil()
+  _ = game.press("hhhh ")
+  _ = game.wait(3s)
+  _ = game.press("\rr")
+  expect line_with(game.press(escape), "Chisel").starts_with("Chisel 1:30 100")
+}
+
+type Step =
+  | slide_left
+  | slide_right
+  | turn
+  | strike
+  | reheat
+  | enter
+  | back
+  | pause
+  | again
+  | next
+  | wait
 
 table keys_for(step: Step) -> Str {
   :slide_left  => "h"
@@ -281,6 +314,7 @@ table keys_for(step: Step) -> Str {
   :strike      => " "
   :reheat      => "f"
   :enter       => "\r"
+  :back        => "\x1b"
   :pause       => "p"
   :again       => "r"
   :next        => "n"
@@ -293,7 +327,28 @@ test "whatever is pressed, the screen shows the keys that work on it" (steps: [S
   _ = game.press("\r")
   for step in steps {
     screen = if step is :wait { game.wait(400ms) } else { game.press(keys_for(step)) }
-    expect screen.contains(key_help(game.app.screen()))
+    expect screen.contains(key_help(game.app.screen(), game.app.can_go_back()))
     expect game.app.screen() is :forge or not game.app.is_paused
+  }
+}
+
+test "Esc is offered, and does anything, just in an unpaused forge before a blow" (
+  steps: [Step; 12],
+) {
+  var game = at_the_anvil()
+  for step in steps {
+    screen = if step is :wait { game.wait(400ms) } else { game.press(keys_for(step)) }
+    is_possible = screen.contains("The clock starts at your first blow")
+    expect screen.contains("Esc") == is_possible
+
+    before = game.app
+    _ = game.press(escape)
+    if is_possible {
+      expect game.app.screen() is :orders and game.app.job.order == before.job.order
+      expect game.app.best_scores == before.best_scores
+      _ = game.press("\r")
+    } else {
+      expect game.screen() == screen and game.app.job == before.job
+    }
   }
 }

@@ -27,6 +27,10 @@ fn main() {
   terminal = Exec.stream(child, :input) else panic("it has no terminal")
   var screen = tui.Pane.new(80, 24, 0)
   wait_for(terminal, edit screen, "STRIKE IN YOUR TURN")
+  terminal.add("\r\r".bytes)
+  wait_for(terminal, edit screen, "Esc back to orders")
+  terminal.add("\x1b".bytes)
+  wait_for(terminal, edit screen, "Enter take the order")
   terminal.add("\r".bytes)
   wait_for(terminal, edit screen, "Time 1:30")
   terminal.add(" ".bytes)
