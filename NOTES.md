@@ -33,6 +33,6 @@ None.
 - Each order has a deadline. When time is up, the piece is scored as it is.
 - A stall doesn't pause the game, which jumps at most 0.1 seconds and goes on. Blows typed during one are judged like any others.
 - The game stands still while the terminal is too small, or has yet to take the last frame. So it runs slowly on a link that can't carry about 40 KB a second. Keys still work on a frozen terminal, but only Q on a small one.
-- The forge's upper picture is labeled "Striking the thickness" or "Striking the width", and the lower one "Turn for the width" or "Turn for the thickness". The section under the hammers is in reverse video in the upper row of numbers, and underlined in the lower.
+- The forge's upper picture is labeled "Striking the thickness" or "Striking the width", and the lower one "Turn for the width" or "Turn for the thickness". The section under the hammers is in reverse video in the upper row of numbers, and underlined in the lower. A label is drawn over any heap that reaches it.
 - A spot that's more than 2 off the pattern is always drawn with some pale or blue, which may overstate the miss by up to a row.
 - Best scores last until the program ends. Nothing is saved.

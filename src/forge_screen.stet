@@ -40,8 +40,6 @@ pub fn draw(edit frame: Frame, job: Job, is_paused: Bool) {
   }
 
   draw_header(edit frame, job)
-  frame.put(1, 2, "{measure(job.face)}, from the side", plain)
-  frame.put(1, above_row, "{measure(job.face.turned())}, from above", faint)
 
   left = middle - job.at * section_columns
   if job.is_in_fire() { draw_fire(edit frame, job, left) } else { draw_anvil(edit frame) }
@@ -53,20 +51,24 @@ pub fn draw(edit frame: Frame, job: Job, is_paused: Bool) {
 
   other = picture_of(job, job.face.turned())
   other.draw_from_above(edit frame, left, above_row)
-  other.draw_gauge(edit frame, left, above_row + 6)
+  other.draw_gauge(edit frame, left, above_row + 6, underlined: job.at)
 
   if not job.is_in_fire() {
     standing = min(upper.metal[job.at].ceil_div(8), bar_rows)
     hammers.draw(edit frame, job, middle, bar_floor - standing)
   }
 
+  // A wide heap or a spark can reach the labels, so they go on top.
+  frame.put(1, 2, "Striking the {measure(job.face)}", plain)
+  frame.put(1, above_row, "Turn for the {measure(job.face.turned())}", faint)
+
   hammers.draw_beat(edit frame, job, beat_row)
   draw_advice(edit frame, job, is_paused)
 }
 
 table measure(face: Face) -> Str {
-  :flat => "Thickness"
-  :edge => "Width"
+  :flat => "thickness"
+  :edge => "width"
 }
 
 fn picture_of(job: Job, face: Face) -> Picture {

@@ -55,15 +55,19 @@ fn numbers_in(frame: Frame, row: Int) -> List<Int> {
   words_in(frame, row).filter_map(word => word.to_int())
 }
 
-// What's in reverse video in this row, and the column where it starts.
-fn lit_in(frame: Frame, row: Int) -> List<(Int, Text)> {
-  var column = 0, lit = List<(Int, Text)>()
+// Each text in this row that has such a style, and the column where it starts.
+fn styled_in(frame: Frame, row: Int, is_wanted: fn(Style) -> Bool) -> List<(Int, Text)> {
+  var column = 0, found = List<(Int, Text)>()
   for run in frame.runs()[row] {
-    if run.style.reverse { lit.push((column, run.text.trim())) }
+    if is_wanted(run.style) { found.push((column, run.text.trim())) }
     column += run.text.char_count()
   }
 
-  lit
+  found
+}
+
+fn lit_in(frame: Frame, row: Int) -> List<(Int, Text)> {
+  styled_in(frame, row, style => style.reverse)
 }
 
 fn column_of(frame: Frame, row: Int, glyph: Char) -> Int? {
@@ -73,11 +77,24 @@ fn column_of(frame: Frame, row: Int, glyph: Char) -> Int? {
 test "the gauges give both faces, and mark the spot that's under the hammers" {
   for job in moments_of(each(Order.all)) {
     frame = drawn(job)
-    expect words_in(frame, 2)[0] == if job.face is :flat { "Thickness," } else { "Width," }
+    (struck, other) = if job.face is :flat {
+      ("thickness", "width")
+    } else {
+      ("width", "thickness")
+    }
+
+    expect frame.text().lines()[2].starts_with(" Striking the {struck}")
+    expect frame.text().lines()[above_row].starts_with(" Turn for the {other}")
     expect numbers_in(frame, anvil_row) == gauge_of(job, job.face)
     expect numbers_in(frame, above_row + 6) == gauge_of(job, job.face.turned())
     expect lit_in(frame, anvil_row).map(((column, text)) => (column, text.to_int()))
       == [(middle, some(gauge_of(job, job.face)[job.at]))]
+
+    // The lower mark is the quieter one.
+    expect lit_in(frame, above_row + 6).is_empty()
+    expect styled_in(frame, above_row + 6, style => style.underline)
+        .map(((column, text)) => (column, text.to_int()))
+      == [(middle, some(gauge_of(job, job.face.turned())[job.at]))]
   }
 }
 

@@ -52,8 +52,16 @@ pub fn Picture.draw_from_above(self, edit frame: Frame, left: Int, top: Int) {
   }
 }
 
-// Writes how far each section is over or under the pattern. The one that's `marked` stands out.
-pub fn Picture.draw_gauge(self, edit frame: Frame, left: Int, row: Int, marked: Section? = none) {
+// Writes how far each section is over or under the pattern. The one that's `marked` stands out,
+// and one that's `underlined` does so more quietly.
+pub fn Picture.draw_gauge(
+  self,
+  edit frame: Frame,
+  left: Int,
+  row: Int,
+  marked: Section? = none,
+  underlined: Section? = none,
+) {
   for at in 0..section_count {
     excess = @metal[at] - @wanted[at]
     text = if excess > 0 { "+{excess}" } else { "{excess}" }
@@ -66,7 +74,11 @@ pub fn Picture.draw_gauge(self, edit frame: Frame, left: Int, row: Int, marked: 
     }
 
     padded = text.pad_start(section_columns - 1).pad_end(section_columns)
-    frame.put(left + at * section_columns, row, padded, Style { ..style, reverse: marked == at })
+    frame.put(left + at * section_columns, row, padded, Style {
+      ..style,
+      reverse: marked == at,
+      underline: underlined == at,
+    })
   }
 }
 

@@ -40,10 +40,23 @@ fn at_the_anvil() -> Game {
 
 test "the arrows slide and turn the bar, and so do h, j, k and l in either case" {
   var game = at_the_anvil()
-  expect game.press("{left}{left}{right}{up}").contains("Width, from the side")
+  expect game.press("{left}{left}{right}{up}").contains("Striking the width")
   expect game.app.job.at == 6
-  expect game.press("hHlJ").contains("Thickness, from the side")
+  expect game.press("hHlJ").contains("Striking the thickness")
   expect game.app.job.at == 7
+}
+
+fn labels_in(screen: Str) -> List<Text> { [2, 13].map(row => "{screen.lines()[row].trim()}") }
+
+test "the pictures say what's being struck, and both rows of numbers mark the same section" {
+  var game = at_the_anvil()
+  expect labels_in(game.screen()) == ["Striking the thickness", "Turn for the width"]
+  expect labels_in(game.press("{up}{left}")) == ["Striking the width", "Turn for the thickness"]
+
+  // The seventh section of a new bar is 4 too narrow for a chisel, and 3 too thick.
+  runs = game.frame().runs()
+  expect runs[10].filter(run => run.style.reverse).map(run => run.text) == [" -4 "]
+  expect runs[19].filter(run => run.style.underline).map(run => run.text) == [" +3 "]
 }
 
 test "the first blow starts the clock, and P stops it" {
