@@ -228,7 +228,10 @@ pub fn Job.advance(edit self) {
 
   if not @has_begun() or @is_over() { return }
   @clock += tick
-  if @helper.advance(@clock, has_bar: not @is_in_fire()) is some(pace) { @land_sledge(pace) }
+  if @helper.advance(@clock, has_bar: not @is_in_fire()) is some(pace) {
+    @is_swing_faulted = false
+    @land_sledge(pace)
+  }
 
   if @is_in_fire() {
     @bar.warm()
@@ -239,7 +242,6 @@ pub fn Job.advance(edit self) {
 }
 
 fn Job.land_sledge(edit self, pace: Pace) {
-  @is_swing_faulted = false
   if @is_in_fire() { return @record(:bare_anvil) }
   moved = @bar.strike(@at, @face, pace.force)
   @record(:sledge(pace, moved))
