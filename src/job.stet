@@ -251,3 +251,21 @@ fn Job.record(edit self, impact: Impact) {
   @last_impact = impact
   @last_impact_time = @clock
 }
+
+// The faults that these steps cost before the sledge next lands. A step with no move is a tick.
+// The game doesn't call this. It's here for its claim, which is about a whole swing and not one
+// move.
+pub fn Job.cost_of_swing(self, steps: [Move?]) -> Int {
+  claim result <= 1
+
+  var job = self
+  for step in steps {
+    invariant job.faults == @faults or (job.faults == @faults + 1 and job.is_swing_faulted)
+
+    was_swinging = job.helper.swing() is not none
+    if step is some(move) { job.make_move(move) } else { job.advance() }
+    if was_swinging and job.helper.swing() is none { break }
+  }
+
+  job.faults - @faults
+}
