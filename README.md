@@ -19,7 +19,7 @@ It needs a terminal of at least 80 by 24, and looks best in full color. With no 
 
 Pale metal stands above the pattern, and blue is where metal is missing. The numbers say by how many units. Strike the high spots: each blow squeezes metal into the next sections, and some of it out sideways. A number within 2 of zero is a fit.
 
-The ball on the track shows whose beat it is. Strike as it reaches YOU to hold the pace, strike early to quicken it, and let a turn go by to ease it. You get one blow between two of the helper's.
+The ball on the track shows whose beat it is. Strike as it reaches YOU to hold the pace, strike early to quicken it, and let a turn go by to ease it. You get one blow between two of the helper's. Any other is out of turn, as is one at the very end of a swing.
 
 | Your blows come every | The sledge is | And at full heat moves |
 |-|-|-|
@@ -37,7 +37,9 @@ These hold for every move and every tick of any job.
 - A blow changes only the section under the hammers and the next ones, by just the units that NOTES.md gives. Nothing else moves metal. On a given spot, a harder blow or more heat never moves less, and black iron doesn't move.
 - Each swing takes its pace from your last three blows alone, and quicker blows never make it slower or softer. When the helper starts a swing or rests depends only on when you struck, and on whether the bar is in the fire.
 - The sledge moves metal only at the end of a swing that has lasted its whole beat, at least 0.4 seconds, and with that swing's force. None of your moves hurries or alters a swing.
-- You get at most one blow between two of the sledge's. A blow in turn always counts, and one out of turn moves nothing and doesn't set the pace. The first of those in each swing is a fault. Nothing else is a fault, and only you slide or turn the bar.
+- You get at most one blow between two of the sledge's. A blow in turn always counts, and one out of turn moves nothing and doesn't set the pace. Only you slide or turn the bar.
+- Your first blow out of turn in a swing is always a fault, and nothing else is. No swing costs more than one.
+- No job ends, reaches the score screen or sets a best score before your first blow.
 - The bar gets hotter only in the fire. It goes there only when you reheat it, and comes out at full heat after five seconds on the clock.
 - The fit is 100% just when every number is within 2. If one shape is nowhere further from the pattern than another, or has fewer units that are out by more than 2, its fit is no lower.
 - The game's score is the points given above. For the same order, a job with no lower a fit, no more time and no more faults never scores less. An unworked bar scores nothing.
@@ -46,13 +48,16 @@ These hold for every move and every tick of any job.
 These are proved of what the game asks to have drawn. That it's put in the right place, and that nothing is drawn over it, is only tested.
 - YOU is lit just when it's your turn and the bar is on the anvil.
 - The ball goes out evenly over each swing, and comes back evenly over one beat of your pace. Every frame of the forge that has a swing names its weight.
+- "Out of turn!" is there for a whole second of the job's clock after any blow out of turn, unless the game is paused or the job has ended. "It fits!" is there whenever the fit is 100%, warning or not, except in a pause or the fire.
 - The header has the fit, the faults and the heat of the section under the hammers. That's 600°C or less just when the iron is too cold to move.
 - The score screen has the job's own fit and score. On both screens, each picture is made from the right face of the bar and of its pattern.
 
 ## What's only tested
-- The rest of what's drawn: the hammers, the gauges and their marked spot, the outlines, the time left and the advice. A restless smith plays each order to its end, and at hundreds of moments the screen is checked against the job, and against what happens next.
+- The rest of what's drawn: the hammers, the labels, the gauges and their marked spots, the outlines, the time left and the other advice. A restless smith plays each order to its end, and at hundreds of moments the screen is checked against the job, and against what happens next.
 - That a spot of any size up to 48 units is drawn at that size, with pale or blue if it doesn't fit. The curves between sections have only a few examples.
 - That the picture's colors keep their meanings with 16, 256 or all colors.
+- That the warning goes when its second is up, and gives way to the pause message.
+- That Esc goes back to the same order, and is offered just while it works.
 - That striking as the ball reaches YOU holds each pace.
 - Which key does what, that the game is told the real time, and that it stands still in a small or frozen terminal.
 - The forces in the table above, and that a new order starts with a new bar.
