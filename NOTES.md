@@ -21,7 +21,7 @@ None.
 - The pace is slow until the smith has struck three times.
 - A blow in the gap starts the helper's swing at once. Without one, the helper starts it a beat after the last one landed, and rests once the smith has been still for five beats.
 - The smith may still strike during a swing that the helper started alone, but not in its last 150 ms.
-- "Out of turn!" stays for one second of the job's clock after the latest blow out of turn. The pause message takes its place during a pause. It hides all other advice but "It fits!", which is shown beside it. That is never said while the bar is in the fire.
+- "Out of turn!" stays for one second of the job's clock after the latest blow out of turn. The pause message takes its place during a pause. It hides all other advice but "It fits!", which is shown beside it. "It fits!" never shows while the bar is in the fire.
 - The bar can be slid and turned at any time, even in the fire. The sledge hits whatever is under it when it lands.
 - A swing that's under way when the bar goes to the fire lands on the bare anvil. Space does nothing then, and isn't a fault.
 - A third of what a blow moves, rounded down, bulges sideways. The neighbors share the rest, with an odd unit going toward the tip, and an end section gives it all to its one neighbor.

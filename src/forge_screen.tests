@@ -208,11 +208,14 @@ test "the warning doesn't hide that the piece fits" {
     == "Out of turn! It fits! Press Enter before another blow spoils it."
 }
 
-// A move, and how many ticks go by after it. Few are needed for a warning to overlap the next.
+// A move, and how many ticks go by after it. The longest wait just outlasts a warning.
 type Ticks = Int where 0 <= it <= 101
 type Steps = List<(Move, Ticks)> where it.size <= 12
 
 const fitted = fitted_by_hand()
+
+// The job's time can't run out during the steps.
+expect fitted.time_left() > 13s
 
 test "the warning lasts a second whatever follows, and only a pause hides it or the fit" (
   steps: Steps,
