@@ -5,26 +5,35 @@ None.
 
 ## Rules that must always hold
 1. No blow makes or loses metal, and none cuts through the bar.
-2. A blow moves whole units, out of the spot that it hits and into the metal next to it. A harder blow or a hotter spot never moves less, and cold metal doesn't move.
+2. A blow moves whole units, out of the spot that it hits and into the metal next to it. Only the peen's sideways blow sends nothing to another section. A harder blow or a hotter spot never moves less, and cold metal doesn't move.
 3. The helper takes the tempo from my recent blows, and from nothing else.
 4. I see every swing for a whole beat before it lands, and it lands when and how it was shown.
-5. We take turns: I get one blow between two of the helper's, and a blow out of turn moves nothing.
+5. Unless I'm alone, we take turns: besides the blows that I strike alone, I get one between two of the helper's, and a blow out of turn moves nothing.
 6. The bar only gets hotter in the fire, and the clock runs while it's there.
 7. A closer fit never scores less, and a bar that I haven't worked scores nothing.
 8. One swing of the sledge never costs me more than one fault, and my first blow out of turn in it always costs that one.
 9. I see "Out of turn!" for a whole second of play after any blow out of turn, unless the job ends first.
 10. No job is scored before I've struck a blow.
+11. From when I wave the helper off until I call the helper back, no swing starts.
+12. No job gets more than eight peen blows, and each one that I'm charged for moved metal, all of it to where I aimed.
 
 ## Other rules
-- The clock and the cooling start at the first blow. F and Enter do nothing before it.
+- The clock and the cooling start at the first blow. F, W and Enter do nothing before it.
 - Before the first blow, Esc goes back to the order book, with that order selected and no score recorded. It does nothing in a pause or on the other screens. The forge's line of keys offers it in place of Enter, just while it works.
 - The pace is slow until the smith has struck three times.
-- A blow in the gap starts the helper's swing at once. Without one, the helper starts it a beat after the last one landed, and rests once the smith has been still for five beats.
-- The smith may still strike during a swing that the helper started alone, but not in its last 150 ms.
+- Unless the helper is waved off, a blow in the gap starts a swing at once. Without one, the helper starts it a beat after the last one landed, and rests once the smith has been still for five beats.
+- The smith may still strike during a swing that the helper started unprompted, but not in its last 150 ms.
+- W waves the helper off, or back, in the fire too. A swing that's up lands as shown, with its usual turns and faults. The smith is alone while the helper is waved off and no swing is up. Every job starts with the helper working.
+- If the helper is called back while that swing is still up, all goes on as if there had been no wave. Otherwise the helper rests until the next blow, however short the wave was. Blows struck alone count toward the pace, the peen's too.
+- After any blow alone, the hammer takes 0.5 seconds of the job's clock to come up, even if the helper is called back. Until then Space and the peen do nothing at all: there's no fault, and no advice about it.
+- The peen takes as many units as Space would. A puts them all in the next section toward the tongs, D in the next toward the tip, and S in the same section's other measure. Its blows cost no points.
+- A peen key is no blow, and no fault, if the smith isn't alone, none are left, the bar is in the fire, the spot is black or down to 2 units, or there's no section on that side. If the key was pressed outside the fire and a pause, the advice gives the first of those reasons for a second of play, even before the first blow, when the clock is still. The fire, a pause, "Out of turn!" and "It fits!" hide it.
+- In a job that has had its first blow and isn't paused, Q pauses, on a frozen terminal too. Everywhere else, and on a terminal that's too small, it quits. Every pause says "Paused. Press P to go on, or Q to quit."
+- The forge always shows how many peen blows are left, and "WAVED OFF" from the wave until the call back. The sledge lies beside the anvil while the smith is alone. The line of keys offers W, the peen while the smith is alone, and Q only along with Esc.
 - "Out of turn!" stays for one second of the job's clock after the latest blow out of turn. The pause message takes its place during a pause. It hides all other advice but "It fits!", which is shown beside it. "It fits!" never shows while the bar is in the fire.
 - The bar can be slid and turned at any time, even in the fire. The sledge hits whatever is under it when it lands.
 - A swing that's under way when the bar goes to the fire lands on the bare anvil. Space does nothing then, and isn't a fault.
-- A third of what a blow moves, rounded down, bulges sideways. The neighbors share the rest, with an odd unit going toward the tip, and an end section gives it all to its one neighbor.
+- Unless it's the peen's, a third of what a blow moves, rounded down, bulges sideways. The neighbors share the rest, with an odd unit going toward the tip, and an end section gives it all to its one neighbor.
 - No section gets thinner or narrower than 2 units. There's no upper limit, but a tall heap is drawn cut off.
 - What a blow moves falls evenly from its full force at 1200°C to nothing at 600°C, and is rounded up to a whole unit. The header gives the heat of the section under the hammers, rounded up to 10°C.
 - Slight sections cool sooner, and the one on the anvil cools twice as fast.
@@ -35,4 +44,5 @@ None.
 - The game stands still while the terminal is too small, or has yet to take the last frame. So it runs slowly on a link that can't carry about 40 KB a second. Keys still work on a frozen terminal, but only Q on a small one.
 - The forge's upper picture is labeled "Striking the thickness" or "Striking the width", and the lower one "Turn for the width" or "Turn for the thickness". The section under the hammers is in reverse video in the upper row of numbers, and underlined in the lower. A label is drawn over any heap that reaches it.
 - A spot that's more than 2 off the pattern is always drawn with some pale or blue, which may overstate the miss by up to a row.
+- The score screen draws the whole pattern by itself beside the piece, from the side and from above. It's as tall as in the other pictures, and three quarters as long.
 - Best scores last until the program ends. Nothing is saved.
