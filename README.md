@@ -15,7 +15,8 @@ It needs a terminal of at least 80 by 24, and looks best in full color. With no 
 | F | Reheat, which takes five seconds |
 | Enter | Hand the piece in, once you've struck it |
 | Esc | Go back to the order book, until your first blow |
-| P, Q | Pause, quit |
+| P | Pause, or go on |
+| Q | Quit. While the clock is running it pauses, and a second Q quits |
 
 Pale metal stands above the pattern, and blue is where metal is missing. The numbers say by how many units. Strike the high spots: each blow squeezes metal into the next sections, and some of it out sideways. A number within 2 of zero is a fit.
 

@@ -45,6 +45,13 @@ pub fn App.can_go_back(self) -> Bool {
   @screen() is :forge and not @is_paused and not @job.has_begun()
 }
 
+// Whether there's a job at the anvil that has begun, and isn't paused.
+pub fn App.is_clock_running(self) -> Bool {
+  claim result == (not @is_choosing and not @is_paused and @job.is_running())
+
+  @screen() is :forge and not @is_paused and @job.has_begun()
+}
+
 // Takes a new bar to the anvil.
 pub fn App.start(edit self) {
   @job = Job.new(@job.order)

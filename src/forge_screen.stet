@@ -156,7 +156,7 @@ fn advice(job: Job, is_paused: Bool, is_warned: Bool) -> (Text, Style) {
   heat = job.bar.heat[job.at]
   news = if job.clock - job.last_impact_time < 1s { job.last_impact } else { none }
   if is_paused {
-    ("Paused. Press P to go on.", strong)
+    ("Paused. Press P to go on, or Q to quit.", strong)
   } else if not job.has_begun() {
     ("Slide a + under the hammers. The clock starts at your first blow.", plain)
   } else if job.order.fit(job.bar.shape) == 100 and not job.is_in_fire() {

@@ -11,11 +11,11 @@ with Env = FakeEnv.new(),
   Stdout, Console = FakeStdout.new(),
   Terminal = FakeTerminal.new()
 
-test "q quits, and the terminal is put back" {
-  // If the q were lost, the program would rightly keep running.
+test "q twice quits a job, and the terminal is put back" {
+  // If a q were lost, the program would rightly keep running.
   run_as_written()
   Stdin.after(1s, "\r ")
-  Stdin.after(2s, "q")
+  Stdin.after(2s, "qq")
   expect main() == 0 and Terminal.mode is :normal
   expect Stdout.out.contains("SLEDGE")
 }
@@ -55,7 +55,7 @@ FrozenTerminal is Stdout {
 fn played_through_freeze(from: Duration, length: Duration, after: Duration) -> App {
   run_as_written()
   Stdin.after(1s, "\r ")
-  Stdin.after(1s + from + length + after, "q")
+  Stdin.after(1s + from + length + after, "\x03")  // Q would pause it.
 
   var app = App.new()
   start = Clock.monotonic() + 1s + from
@@ -88,5 +88,10 @@ test "however the terminal freezes, at most 0.1 seconds go by unseen, and the ga
 
 test "P pauses the game behind a frozen terminal" {
   Stdin.after(3s, "p")
+  expect played_through_freeze(from: 100ms, length: 5s, after: 1s).is_paused
+}
+
+test "Q pauses the game behind a frozen terminal" {
+  Stdin.after(3s, "q")
   expect played_through_freeze(from: 100ms, length: 5s, after: 1s).is_paused
 }

@@ -27,7 +27,7 @@ table move_for(key: Key) -> Move? {
 table key_help(screen: Screen, can_go_back: Bool) -> Str {
   :orders | _     => "↑↓ choose  Enter take the order  Q quit"
   :forge  | true  => "←→ slide  ↑↓ turn  Space strike  F reheat  Esc back to orders  P pause  Q quit"
-  :forge  | false => "←→ slide  ↑↓ turn  Space strike  F reheat  Enter hand in  P pause  Q quit"
+  :forge  | false => "←→ slide  ↑↓ turn  Space strike  F reheat  Enter hand in  P pause"
   :score  | _     => "R forge it again  N next order  Q quit"
 }
 
@@ -41,7 +41,7 @@ pub fn show(edit app: App, is_frozen: Bool = false) {
 
       :key(pressed, :plain) = event else return false
       key = without_case(pressed)
-      if key is :char('q') { ui.quit() } else if has_room { press(edit app, key, is_seen) }
+      if has_room { press(edit app, key, is_seen) } else if key is :char('q') { ui.quit() }
       true
     })
 
@@ -80,6 +80,9 @@ fn press(edit app: App, key: Key, is_seen: Bool) {
 
   keep_time(edit app, is_seen)
   match (app.screen(), key) {
+    // Q is easy to hit by mistake, so it takes a second one to give up a job.
+    (_, :char('q')) => if app.is_clock_running() { app.toggle_pause() } else { ui.quit() }
+
     (:orders, :up | :char('k')) => app.choose(-1)
     (:orders, :down | :char('j')) => app.choose(1)
     (:orders, :enter) => app.start()

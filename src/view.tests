@@ -307,6 +307,45 @@ test "Esc from a second try at an order keeps the first one's score" {
   expect line_with(game.press(escape), "Chisel").starts_with("Chisel 1:30 100")
 }
 
+const pause_message = "Paused. Press P to go on, or Q to quit."
+
+test "Q pauses a job whose clock is running, and a second Q quits" {
+  var game = at_the_anvil()
+  game.strike_at([0s])
+  _ = game.wait_until(300ms)
+  job = game.app.job
+  expect game.press(each("q", "Q")).contains(pause_message) and not game.session.has_quit()
+  _ = game.wait(2s)
+  screen = game.press("p")
+  expect screen.contains("SLEDGE: light") and not screen.contains("Paused") and game.app.job == job
+
+  _ = game.press("q")
+  expect not game.session.has_quit()
+  _ = game.press("q")
+  expect game.session.has_quit()
+}
+
+test "Q pauses in the fire too" {
+  var game = at_the_anvil()
+  expect game.press(" fq").contains(pause_message) and not game.session.has_quit()
+}
+
+test "one Q quits from the order book, before the first blow, in any pause and from the score" {
+  (keys, text) = each(
+    ("", "STRIKE IN YOUR TURN"),
+    ("\r", "The clock starts"),
+    ("\rp", pause_message),
+    ("\r p", pause_message),
+    ("\r \r", "handed in"),
+  )
+
+  var game = Game.new()
+  _ = game.screen()
+  expect game.press(keys).contains(text)
+  _ = game.press("q")
+  expect game.session.has_quit()
+}
+
 type Step =
   | slide_left
   | slide_right

@@ -36,7 +36,9 @@ fn main() {
   terminal.add(" ".bytes)
   wait_for(terminal, edit screen, "SLEDGE: light")
   wait_for(terminal, edit screen, "Time 1:29")
-  terminal.add("\r".bytes)
+  terminal.add("q".bytes)
+  wait_for(terminal, edit screen, "Paused. Press P to go on, or Q to quit.")
+  terminal.add("p\r".bytes)
   wait_for(terminal, edit screen, "Chisel: handed in")
   terminal.add("q".bytes)
 
