@@ -5,11 +5,15 @@ import ./order { Order, pattern, tolerance }
 import ./palette { chalk, chalk_shadow, dark, ink, surplus }
 
 pub const section_columns = 4
-pub const piece_columns = section_count * section_columns
 
 const eighths = [" ", "▁", "▂", "▃", "▄", "▅", "▆", "▇", "█"]
 
-pub data Picture { metal: Profile, wanted: Profile, colors: [Color; section_count] }
+pub data Picture {
+  metal: Profile,
+  wanted: Profile,
+  colors: [Color; section_count],
+  columns_per_section: Int = section_columns,
+}
 
 pub fn Picture.new(
   order: Order,
@@ -18,6 +22,12 @@ pub fn Picture.new(
   colors: [Color; section_count],
 ) -> Picture {
   Picture { metal: shape.heights(face), wanted: pattern(order).heights(face), colors }
+}
+
+// The pattern by itself, in chalk. It's drawn shorter than a piece, so that it fits beside one.
+pub fn Picture.of_pattern(order: Order, face: Face) -> Picture {
+  whole = Picture(order, pattern(order), face, [chalk; section_count])
+  Picture { ..whole, columns_per_section: 3 }
 }
 
 pub spec fn Picture.is_of(self, order: Order, shape: Shape, face: Face) -> Bool {
@@ -29,7 +39,7 @@ pub spec fn Picture.is_of(self, order: Order, shape: Shape, face: Face) -> Bool 
 
 // Draws it standing on the row `floor`. What's taller than `rows` is cut off.
 pub fn Picture.draw_from_side(self, edit frame: Frame, left: Int, floor: Int, rows: Int) {
-  for column in 0..piece_columns {
+  for column in 0..section_count * @columns_per_section {
     stack = @stack_at(column)
     for level in 0..rows {
       if stack.cell(level) is some(cell) {
@@ -41,7 +51,7 @@ pub fn Picture.draw_from_side(self, edit frame: Frame, left: Int, floor: Int, ro
 
 // Draws it in the six rows from `top`, with half on each side of their middle.
 pub fn Picture.draw_from_above(self, edit frame: Frame, left: Int, top: Int) {
-  for column in 0..piece_columns {
+  for column in 0..section_count * @columns_per_section {
     whole = @stack_at(column)
     half = Stack { ..whole, metal: whole.metal.ceil_div(2), wanted: whole.wanted.ceil_div(2) }
     for level in 0..3 {
@@ -73,8 +83,8 @@ pub fn Picture.draw_gauge(
       palette.good
     }
 
-    padded = text.pad_start(section_columns - 1).pad_end(section_columns)
-    frame.put(left + at * section_columns, row, padded, Style {
+    padded = text.pad_start(@columns_per_section - 1).pad_end(@columns_per_section)
+    frame.put(left + at * @columns_per_section, row, padded, Style {
       ..style,
       reverse: marked == at,
       underline: underlined == at,
@@ -86,21 +96,21 @@ pub fn Picture.draw_gauge(
 data Stack { metal: Int, wanted: Int, is_fit: Bool, color: Color }
 
 fn Picture.stack_at(self, column: Int) -> Stack {
-  (metal, wanted) = (smoothed(@metal, column), smoothed(@wanted, column))
+  (metal, wanted) = (@smoothed(@metal, column), @smoothed(@wanted, column))
   Stack {
     metal,
     wanted,
     is_fit: (metal - wanted).abs() <= tolerance,
-    color: @colors[column / section_columns],
+    color: @colors[column / @columns_per_section],
   }
 }
 
 // A section's outer columns lean toward its neighbors, so that the outline is a curve.
-fn smoothed(profile: Profile, column: Int) -> Int {
-  at = column / section_columns
-  beside = match column % section_columns {
+fn Picture.smoothed(self, profile: Profile, column: Int) -> Int {
+  at = column / @columns_per_section
+  beside = match column % @columns_per_section {
     0 if at > 0 => at - 1
-    3 if at < section_count - 1 => at + 1
+    offset if offset == @columns_per_section - 1 and at < section_count - 1 => at + 1
     else => at
   }
 
