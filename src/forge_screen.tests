@@ -225,7 +225,7 @@ test "the warning lasts a second whatever follows, and only a pause hides it or 
     blows = job.helper.blows.size
     if move is not :hand_in { job.make_move(move) }
     is_unheard = move is :strike and not job.is_in_fire() and job.helper.blows.size == blows
-    if is_unheard { warned_until = job.clock + 1s }
+    if is_unheard and job.helper.swing() is not none { warned_until = job.clock + 1s }
 
     for wait in [0, ticks] {
       for _ in 0..wait { job.advance() }

@@ -1,5 +1,6 @@
 // The helper, who swings the sledge on the beats between the smith's blows. This module is only
-// told whether the bar is on the anvil, so only those blows can set the tempo.
+// told whether the bar is on the anvil and when the smith waves, so only those blows can set the
+// tempo.
 import ./tempo { Pace, pace_of }
 import ./ticks { tick }
 
@@ -23,7 +24,10 @@ pub type Helper {
   pub readonly stance: Stance = :resting,
   pub readonly blows: List<Duration> = [],      // when the smith struck, oldest first
   pub readonly has_smith_struck: Bool = false,  // since the sledge last landed
+  pub readonly is_waved_off: Bool = false,
 }
+  // A helper who has been waved off isn't waiting to swing again.
+  claim if @is_waved_off { @stance is not :waiting(_) }
   // The smith never waits for a swing that isn't coming.
   claim if @has_smith_struck { @stance is :swinging(_) }
   // No swing and no wait outlasts its beat.
@@ -44,6 +48,12 @@ pub fn Helper.swing(self) -> Swing? {
   if @stance is :swinging(swing) { swing } else { none }
 }
 
+pub fn Helper.is_smith_alone(self) -> Bool {
+  claim result == (@is_waved_off and @stance is not :swinging(_))
+
+  @is_waved_off and @stance is :resting
+}
+
 pub fn Helper.is_smiths_turn(self) -> Bool {
   // The turn lasts until the smith takes it, or until the last 150 ms of a swing.
   claim result == match @stance {
@@ -57,10 +67,21 @@ pub fn Helper.is_smiths_turn(self) -> Bool {
 
 // Whether this is the helper `before`, just after hearing a blow.
 pub spec fn Helper.is_blow_after(self, before: Helper, now: Duration) -> Bool {
-  @blows == before.blows + [now] and @has_smith_struck and match before.stance {
-    :swinging(_) => @stance == before.stance
-    :resting | :waiting(_) => @stance == :swinging(Swing { pace: pace_of(@blows), aloft: 0s })
+  @blows == before.blows + [now] and @is_waved_off == before.is_waved_off and match before.stance {
+    :swinging(_) => @stance == before.stance and @has_smith_struck
+    :resting | :waiting(_) if before.is_waved_off => @stance is :resting
+    :resting | :waiting(_) =>
+      @stance == :swinging(Swing { pace: pace_of(@blows), aloft: 0s }) and @has_smith_struck
   }
+}
+
+// Whether this is the helper `before`, just after being waved off or back. A swing that's up goes
+// on, and otherwise the helper rests.
+pub spec fn Helper.is_wave_after(self, before: Helper) -> Bool {
+  @is_waved_off != before.is_waved_off
+    and @blows == before.blows
+    and @has_smith_struck == before.has_smith_struck
+    and if before.stance is :swinging(_) { @stance == before.stance } else { @stance is :resting }
 }
 
 // Whether this is the helper `before`, one tick later. A beat after the sledge has landed, the
@@ -68,10 +89,11 @@ pub spec fn Helper.is_blow_after(self, before: Helper, now: Duration) -> Bool {
 pub spec fn Helper.is_tick_after(self, before: Helper, now: Duration, has_bar: Bool) -> Bool {
   pace = pace_of(before.blows)
   is_wanted = has_bar and before.blows.last() is some(last) and now - last < pace.beat * 5
-  @blows == before.blows and match before.stance {
+  @blows == before.blows and @is_waved_off == before.is_waved_off and match before.stance {
     :swinging(swing) if swing.aloft + tick < swing.pace.beat => @stance
         == :swinging(Swing { pace: swing.pace, aloft: swing.aloft + tick })
       and @has_smith_struck == before.has_smith_struck
+    :swinging(_) if before.is_waved_off => @stance is :resting
     :swinging(_) => @stance == :waiting(0s)
     :waiting(waited) if waited + tick < pace.beat => @stance == :waiting(waited + tick)
     :waiting(_) if is_wanted =>
@@ -80,8 +102,8 @@ pub spec fn Helper.is_tick_after(self, before: Helper, now: Duration, has_bar: B
   }
 }
 
-// Those two leave nothing open, so code that's proved to follow them can't let anything else in.
-pub proof fn only_blows_time_and_the_fire_steer_the_helper(
+// Those three leave nothing open, so code that's proved to follow them can't let anything else in.
+pub proof fn only_blows_waves_time_and_the_fire_steer_the_helper(
   before: Helper,
   now: Duration,
   has_bar: Bool,
@@ -89,20 +111,34 @@ pub proof fn only_blows_time_and_the_fire_steer_the_helper(
   b: Helper,
 ) {
   claim if a.is_blow_after(before, now) and b.is_blow_after(before, now) { a == b }
+  claim if a.is_wave_after(before) and b.is_wave_after(before) { a == b }
   claim if a.is_tick_after(before, now, has_bar) and b.is_tick_after(before, now, has_bar) {
     a == b
   }
 }
 
-// The smith strikes. That starts a swing, unless the blow is late and one has already begun.
+// The smith strikes. That starts a swing, unless the smith is alone, or the blow is late and one
+// has already begun.
 pub fn Helper.hear_blow(edit self, now: Duration) {
   proved require @is_smiths_turn()
   claim @is_blow_after(old self, now)
-  claim @swing() == ((old self).swing() else Swing { pace: pace_of(@blows), aloft: 0s })
+  claim if not (old self).is_smith_alone() {
+    @swing() == ((old self).swing() else Swing { pace: pace_of(@blows), aloft: 0s })
+  }
 
+  is_alone = @is_smith_alone()
   @blows.push(now)
+  if is_alone { return }
   if @stance is not :swinging(_) { @stance = :swinging(Swing { pace: pace_of(@blows) }) }
   @has_smith_struck = true
+}
+
+// The smith waves the helper off, or back.
+pub fn Helper.see_wave(edit self) {
+  claim @is_wave_after(old self)
+
+  if @stance is :waiting(_) { @stance = :resting }
+  @is_waved_off = not @is_waved_off
 }
 
 // One tick goes by. Returns the pace of the swing that lands in it, if one does.
@@ -127,7 +163,7 @@ pub fn Helper.advance(edit self, now: Duration, has_bar: Bool) -> Pace? {
       @stance = :swinging(Swing { ..swing, aloft: swing.aloft + tick })
     :swinging(swing) => {
       @has_smith_struck = false
-      @stance = :waiting(0s)
+      @stance = if @is_waved_off { :resting } else { :waiting(0s) }
       return swing.pace
     }
   }

@@ -5,8 +5,11 @@ import ./order { Order }
 import ./tempo { Pace, hand_force, pace_of }
 import ./ticks { tick }
 
+// How long the smith's hammer takes to come up after a blow that's struck alone.
+const lift_time = 500ms
+
 // Sliding the bar left brings its tip toward the hammers.
-pub type Move = slide_left | slide_right | turn | strike | reheat | hand_in
+pub type Move = slide_left | slide_right | turn | strike | reheat | wave | hand_in
 
 // What came of a blow, with the units that it moved.
 pub type Impact = hand(Units) | sledge(Pace, Units) | bare_anvil | out_of_turn
@@ -25,6 +28,7 @@ pub type Job {
   pub readonly last_impact: Impact? = none,
   pub readonly last_impact_time: Duration = 0s,
   pub readonly last_out_of_turn_time: Duration? = none,
+  pub readonly hammer_up_time: Duration = 0s,  // when the smith can next strike
 }
   // The clock stops at the deadline, and not after it.
   claim 0s <= @clock <= @order.time_allowed and @clock.micros() % tick.micros() == 0
@@ -35,6 +39,10 @@ pub type Job {
   claim if @helper.blows.is_empty() { not @is_handed_in and @clock == 0s }
   // One swing's fault never excuses a blow in the next.
   claim if @is_swing_faulted { @helper.stance is :swinging(_) }
+  // Waiting for the hammer to come up never costs the smith a turn.
+  claim if @clock < @hammer_up_time { @helper.stance is :resting }
+  // The helper is working when a job begins.
+  claim if @helper.blows.is_empty() { not @helper.is_waved_off }
 
 pub fn Job.new(order: Order) -> Job {
   claim result.order == order and result.bar.shape == bar.stock
@@ -42,6 +50,7 @@ pub fn Job.new(order: Order) -> Job {
   claim result.helper.blows.is_empty() and result.helper.stance is :resting
   claim result.clock == 0s and result.faults == 0 and not result.is_handed_in
   claim result.last_out_of_turn_time is none
+  claim not result.helper.is_waved_off and result.hammer_up_time == 0s
 
   Job { order, bar: Bar.new(), helper: Helper.new() }
 }
@@ -52,16 +61,19 @@ pub fn Job.has_begun(self) -> Bool { not @helper.blows.is_empty() }
 pub fn Job.time_left(self) -> Duration { @order.time_allowed - @clock }
 pub fn Job.is_over(self) -> Bool { @is_handed_in or @time_left() <= 0s }
 pub fn Job.is_in_fire(self) -> Bool { @fire_left > 0s }
+fn Job.is_hammer_up(self) -> Bool { @clock >= @hammer_up_time }
 
 // The claims use these in place of the functions above, so that they notice a slip in those.
 pub spec fn Job.is_open(self) -> Bool { not @is_handed_in and @clock < @order.time_allowed }
 pub spec fn Job.is_running(self) -> Bool { @is_open() and @helper.blows.size > 0 }
 spec fn Job.is_on_anvil(self) -> Bool { @fire_left <= 0s }
+spec fn Job.is_alone(self) -> Bool { @helper.is_waved_off and @helper.swing() is none }
+spec fn Job.is_ready(self) -> Bool { @is_open() and @is_on_anvil() and @hammer_up_time <= @clock }
 
 pub fn Job.can_strike(self) -> Bool {
-  claim result == (@is_open() and @is_on_anvil() and @helper.is_smiths_turn())
+  claim result == (@is_ready() and (@is_alone() or @helper.is_smiths_turn()))
 
-  not @is_over() and not @is_in_fire() and @helper.is_smiths_turn()
+  not @is_over() and not @is_in_fire() and @is_hammer_up() and @helper.is_smiths_turn()
 }
 
 // Whether the whole bar is as one blow of this force leaves it, on the spot under the hammers.
@@ -88,25 +100,38 @@ pub fn Job.make_move(edit self, move: Move) {
   claim @bar.heat == before.bar.heat and @clock == before.clock
   claim @spares_far_and_cold_metal(before)
 
-  // A blow in turn is all that moves metal, and all that the helper notices.
-  claim if move is :strike and before.can_strike() {
+  // A blow that counts is all that moves metal. The helper notices only that, and a wave.
+  spec is_blow = move is :strike and before.can_strike()
+  claim if is_blow {
     @is_struck_from(before, hand_force)
       and @helper.is_blow_after(before.helper, @clock)
       and not @can_strike()
+  } else if move is :wave and before.is_running() {
+    @bar == before.bar and @helper.is_wave_after(before.helper)
   } else {
     @bar == before.bar and @helper == before.helper
   }
+
+  // No swing starts while the helper is waved off, and only a wave calls the helper back.
+  claim if before.helper.is_waved_off or move is :wave { @helper.swing() == before.helper.swing() }
+  claim if move is not :wave { @helper.is_waved_off == before.helper.is_waved_off }
+
+  // A blow that's struck alone keeps the hammer down for half a second, and nothing else does.
+  claim @hammer_up_time
+    == if is_blow and before.is_alone() { @clock + 500ms } else { before.hammer_up_time }
+  claim if move is :strike and before.clock < before.hammer_up_time { self == before }
+  claim if before.is_alone() { @faults == before.faults }
 
   // Nothing that the smith does alters a swing that's being shown.
   claim if before.helper.swing() is some(swing) { @helper.swing() == swing }
   claim @starts_swings_afresh(before)
 
-  // The smith gets one blow between two of the sledge's.
+  // Besides those struck alone, the smith gets one blow between two of the sledge's.
   claim if before.helper.has_smith_struck { @bar == before.bar and @helper.has_smith_struck }
-  claim if @bar != before.bar { @helper.has_smith_struck }
+  claim if @bar != before.bar and not before.is_alone() { @helper.has_smith_struck }
 
   // A fault is a swing's first blow on the anvil that's out of turn, and nothing else is.
-  spec is_swung = move is :strike and before.is_open() and before.is_on_anvil()
+  spec is_swung = move is :strike and before.is_ready()
   spec is_out_of_turn = is_swung and not before.helper.is_smiths_turn()
   claim @faults
     == before.faults + if is_out_of_turn and not before.is_swing_faulted { 1 } else { 0 }
@@ -141,23 +166,31 @@ pub fn Job.make_move(edit self, move: Move) {
     :slide_left => if @at < section_count - 1 { @at += 1 }
     :slide_right => if @at > 0 { @at -= 1 }
     :turn => @face = @face.turned()
-    :strike => if not @is_in_fire() { @strike() }
+    :strike => if not @is_in_fire() and @is_hammer_up() { @strike() }
     :reheat => if @has_begun() and not @is_in_fire() { @fire_left = reheat_time }
+    :wave => if @has_begun() { @helper.see_wave() }
     :hand_in => if @has_begun() { @is_handed_in = true }
   }
 }
 
 fn Job.strike(edit self) {
   if @helper.is_smiths_turn() {
-    @helper.hear_blow(@clock)
     moved = @bar.strike(@at, @face, hand_force)
-    @record(:hand(moved))
+    @count_blow(moved)
   } else {
     if not @is_swing_faulted { @faults += 1 }
     @is_swing_faulted = true
     @last_out_of_turn_time = @clock
     @record(:out_of_turn)
   }
+}
+
+fn Job.count_blow(edit self, moved: Units) {
+  proved require @helper.is_smiths_turn() and @is_hammer_up()
+
+  if @helper.is_smith_alone() { @hammer_up_time = @clock + lift_time }
+  @helper.hear_blow(@clock)
+  @record(:hand(moved))
 }
 
 // One tick goes by.
@@ -171,6 +204,11 @@ pub fn Job.advance(edit self) {
   claim @last_out_of_turn_time == before.last_out_of_turn_time
   claim @at == before.at and @face == before.face
   claim @is_handed_in == before.is_handed_in and @order == before.order
+  claim @hammer_up_time == before.hammer_up_time
+
+  // A helper who has been waved off stays so, and starts no swing.
+  claim @helper.is_waved_off == before.helper.is_waved_off
+  claim if before.is_alone() { @helper.swing() is none }
 
   // The helper knows nothing of the job but its clock, and whether the bar is in the fire.
   claim if is_running {

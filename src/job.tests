@@ -13,6 +13,7 @@ fn begun() -> Job {
 test "nothing happens until the first blow" {
   var job = Job.new(:chisel)
   job.make_move(:reheat)
+  job.make_move(:wave)
   job.make_move(:hand_in)
   job.wait(10s)
   expect job == Job.new(:chisel)
@@ -91,12 +92,14 @@ test "a piece that's handed in stays as it is" (move: Move) {
   expect job == handed_in
 }
 
-test "whatever the smith does, blows alternate and swings are shown" (steps: List<(Move, u8)>) {
+test "whatever the smith does, swings are shown, and blows alternate unless they're struck alone" (
+  steps: List<(Move, u8)>,
+) {
   var job = begun(), blows_in_gap = 1, shown = 0s
   for (move, ticks) in steps {
-    blows = job.helper.blows.size
+    (blows, is_alone) = (job.helper.blows.size, job.helper.is_smith_alone())
     if move is not :hand_in { job.make_move(move) }
-    blows_in_gap += job.helper.blows.size - blows
+    if not is_alone { blows_in_gap += job.helper.blows.size - blows }
     expect blows_in_gap <= 1
 
     for _ in 0..ticks {
@@ -120,13 +123,108 @@ test "a swing with any blows out of turn costs one fault, at the first" (steps: 
     blows = job.helper.blows.size
     if move is not :hand_in { job.make_move(move) }
     is_unheard = move is :strike and not job.is_in_fire() and job.helper.blows.size == blows
-    if is_unheard and not is_spoiled { (spoiled_swings, is_spoiled) = (spoiled_swings + 1, true) }
+    if is_unheard and job.helper.swing() is not none and not is_spoiled {
+      (spoiled_swings, is_spoiled) = (spoiled_swings + 1, true)
+    }
+
     expect job.faults == spoiled_swings
 
     for _ in 0..ticks {
       job.advance()
       if job.is_over() { return }
       if job.helper.swing() is none { is_spoiled = false }
+    }
+  }
+}
+
+// Makes each move at its time, in ms, and plays on to `until`. Returns when the sledge landed.
+fn Job.play(edit self, moves: [(Int, Move)], until: Int) -> List<Int> {
+  var landings = List<Int>()
+  loop {
+    for (ms, move) in moves {
+      if ms == @clock.ms() { @make_move(move) }
+    }
+
+    if @clock.ms() >= until { return landings }
+    was_swinging = @helper.swing() is not none
+    @advance()
+    if was_swinging and @helper.swing() is none { landings.push(@clock.ms()) }
+  }
+}
+
+// It's 0.9 seconds in, and the helper's only swing has just landed.
+fn alone() -> Job {
+  var job = begun()
+  _ = job.play([(200, :wave)], until: 900)
+  job
+}
+
+test "a swing that's waved off lands as usual, faults and all, and no other follows" {
+  var job = begun()
+  expect job.play([(200, :wave), (500, :strike)], until: 10_000) == [900]
+  expect job.last_impact == :sledge(:slow, 4) and job.faults == 1
+  expect job.bar.shape.thickness[4..=6] == [18, 10, 19] and job.bar.shape.width[5] == 17
+}
+
+test "a swing that the helper began unprompted still has its turn after a wave" {
+  var job = begun()
+  expect job.play([(1900, :wave), (2500, :strike), (2700, :strike)], until: 9000) == [900, 2700]
+  expect job.helper.blows == [0s, 2500ms, 2700ms] and job.faults == 0
+}
+
+test "if the helper is called back in the same swing, it's as if there had been no wave" {
+  var job = begun(), unwaved = begun()
+  expect job.play([(200, :wave), (400, :wave)], until: 10_000) == [900, 2700, 4500]
+  unwaved.wait(10s)
+  expect job == unwaved
+}
+
+test "otherwise the helper rests until the next blow, however short the wave was" {
+  var job = begun()
+  moves: List<(Int, Move)> = [(each(200, 1000), :wave), (1000, :wave), (3000, :strike)]
+  expect job.play(moves, until: 4000) == [900, 3900]
+}
+
+test "the helper can be waved off and back while the bar is in the fire" {
+  var job = begun()
+  _ = job.play([(100, :reheat), (200, :wave)], until: 1000)
+  expect job.is_in_fire() and job.helper.is_smith_alone()
+  job.make_move(:wave)
+  expect not job.helper.is_waved_off
+}
+
+test "after a blow alone, Space does nothing for half a second, even if the helper is back" {
+  var job = alone()
+  job.make_move(:strike)
+  expect job.last_impact == :hand(2) and job.helper.swing() is none
+  if each(false, true) { job.make_move(:wave) }
+  while job.clock < 1400ms {
+    before = job
+    job.make_move(:strike)
+    expect job == before and not job.can_strike()
+    job.advance()
+  }
+
+  job.make_move(:strike)
+  expect job.helper.blows == [0s, 900ms, 1400ms] and job.faults == 0
+}
+
+test "blows alone count the helper in" {
+  var job = alone()
+  _ = job.play([(2000, :strike), (2600, :strike), (2700, :wave), (3200, :strike)], until: 3200)
+  expect job.helper.swing() == Swing { pace: :quick }
+}
+
+test "whatever the smith does, no swing starts between a wave and the next" (
+  steps: List<(Move, u8)>,
+) {
+  var job = begun(), waves = 0
+  for (move, ticks) in steps {
+    if move is :wave { waves += 1 }
+    for step in 0..=ticks {
+      was_swinging = job.helper.swing() is not none
+      if step > 0 { job.advance() } else if move is not :hand_in { job.make_move(move) }
+      if waves % 2 == 1 { expect was_swinging or job.helper.swing() is none }
     }
   }
 }

@@ -20,6 +20,7 @@ table move_for(key: Key) -> Move? {
   :up or :down or :char('k') or :char('j') => :turn
   :char(' ')                               => :strike
   :char('f')                               => :reheat
+  :char('w')                               => :wave
   :enter                                   => :hand_in
   else                                     => none
 }

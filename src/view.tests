@@ -307,6 +307,14 @@ test "Esc from a second try at an order keeps the first one's score" {
   expect line_with(game.press(escape), "Chisel").starts_with("Chisel 1:30 100")
 }
 
+test "W waves the helper off, and back" {
+  var game = at_the_anvil()
+  _ = game.press(" w")
+  expect game.app.job.helper.is_waved_off
+  _ = game.press("W")
+  expect not game.app.job.helper.is_waved_off
+}
+
 const pause_message = "Paused. Press P to go on, or Q to quit."
 
 test "Q pauses a job whose clock is running, and a second Q quits" {
@@ -315,6 +323,7 @@ test "Q pauses a job whose clock is running, and a second Q quits" {
   _ = game.wait_until(300ms)
   job = game.app.job
   expect game.press(each("q", "Q")).contains(pause_message) and not game.session.has_quit()
+  _ = game.press("w")
   _ = game.wait(2s)
   screen = game.press("p")
   expect screen.contains("SLEDGE: light") and not screen.contains("Paused") and game.app.job == job
