@@ -171,6 +171,10 @@ fn advice(job: Job, is_paused: Bool, is_warned: Bool) -> (Text, Style) {
     ("The iron is black here, and won't move. Press F to reheat it.", alarm)
   } else if heat <= 750 * degree {
     ("The iron is dull, and moves very little. F reheats it.", strong)
+  } else if job.helper.is_smith_alone() {
+    ("You're working alone, and there are no turns.", plain)
+  } else if job.helper.is_waved_off {
+    ("The helper will put the sledge down once it has landed.", plain)
   } else if job.helper.stance is :resting {
     ("The helper is resting, and waits for your blow.", plain)
   } else {

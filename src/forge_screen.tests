@@ -113,7 +113,10 @@ test "YOU is lit just when a blow would be heard, and then it's no fault" {
     is_lit = lit_in(drawn(job), beat_row).any(((_, text)) => text == "YOU")
     expect is_lit == (struck.helper.blows.size > job.helper.blows.size)
     expect (struck.faults > job.faults)
-      == (not is_lit and not job.is_in_fire() and not job.is_swing_faulted)
+      == (not is_lit
+        and not job.is_in_fire()
+        and not job.is_swing_faulted
+        and job.clock >= job.hammer_up_time)
   }
 }
 
@@ -167,12 +170,21 @@ test "the sledge is shown with the weight that it lands with, and falls on the m
   }
 }
 
-test "the row of paces picks out the smith's" {
+test "the row of paces picks out the smith's, and says if the helper is waved off" {
   for job in moments_of(each(Order.all)) {
     runs =
       drawn(job).runs()[beat_row + 1].filter(run => run.style != faint and not run.text.is_blank())
     pace = job.helper.pace()
-    expect runs.map(run => run.text) == ["{pace.name}, {pace.weight}"]
+    banner: List<Text> = if job.helper.is_waved_off { [" WAVED OFF "] } else { [] }
+    expect runs.map(run => run.text) == ["{pace.name}, {pace.weight}"] + banner
+  }
+}
+
+test "the sledge lies on the floor just while the smith is alone, once it has left the bar" {
+  for job in moments_of(each(Order.all)).filter(job => not job.is_in_fire()) {
+    is_on_bar = job.last_impact is some(:sledge(_, _)) and job.clock - job.last_impact_time < 120ms
+    is_down = drawn(job).text().lines()[anvil_row + 1].contains("▟██▙")
+    expect is_down == (job.helper.is_smith_alone() and not is_on_bar)
   }
 }
 

@@ -10,6 +10,7 @@ const contact_time = 120ms
 const spark_time = 360ms
 
 const highest_row = 2
+const floor_row = 12
 const wood = ink(:rgb(150, 105, 62))
 const steel = ink(:rgb(190, 196, 208))
 const idle_steel = ink(:rgb(100, 104, 114))
@@ -35,6 +36,8 @@ pub fn draw(edit frame: Frame, job: Job, column: Int, row: Int) {
     draw_sledge(edit frame, column, row, steel)
   } else if job.helper.swing() is some(swing) {
     draw_swing(edit frame, swing, column, row)
+  } else if job.helper.is_waved_off {
+    draw_sledge(edit frame, column + 16, floor_row, idle_steel)
   } else {
     draw_sledge(edit frame, column + 12, highest_row + 2, idle_steel)
   }
@@ -139,6 +142,8 @@ pub fn draw_beat(edit frame: Frame, job: Job, row: Int) {
     Frame.put(row: row, text: " SLEDGE ") called
   }
 
+  claim if job.helper.is_waved_off { Frame.put(text: " WAVED OFF ") called }
+
   helper = job.helper
   frame.put(
     track_column - 7,
@@ -158,6 +163,10 @@ pub fn draw_beat(edit frame: Frame, job: Job, row: Int) {
   } else {
     frame.put(track_column + ball, row, "●", plain)
     frame.put(sledge_column, row, " SLEDGE ", faint)
+  }
+
+  if helper.is_waved_off {
+    frame.put(sledge_column + 8, row + 1, " WAVED OFF ", Style { ..plain, reverse: true })
   }
 
   for pace in Pace.all {

@@ -8,10 +8,18 @@ import ./tempo { Pace }
 // How long the smith leaves between blows, for ten seconds each. The shortest makes many faults.
 const gaps = [0s, 1200ms, 1900ms, 0s, 850ms, 9s]
 
-// Follows a restless smith through a whole job, and returns it as it is every so often. The smith
-// wanders from end to end, and lets the bar go black before reheating it. The last moment
-// is from another job, with far more faults.
+// Moments from a job in which the helper works throughout, and from one with many waves. The last
+// is from a third job, with far more faults.
 pub fn moments_of(order: Order) -> List<Job> {
+  restless(order, [])
+    + restless(order, [:wave]).filter(job => job.clock < 60s)
+    + [with_space_held(order)]
+}
+
+// Follows a restless smith through a whole job, and returns it as it is every so often. The smith
+// wanders from end to end, lets the bar go black before reheating it, and now and then makes each
+// of the moves in `whims`.
+fn restless(order: Order, whims: [Move]) -> List<Job> {
   var job = Job.new(order), rng = random.new(1), moments = [job] + List<Job>()
   var goal = 0, next_blow = 0s
   while not job.is_over() {
@@ -27,11 +35,15 @@ pub fn moments_of(order: Order) -> List<Job> {
 
     if rng.below(8) == 0 { job.make_move(:turn) }
     if job.bar.heat.all(heat => heat <= black_heat) { job.make_move(:reheat) }
+    for whim in whims {
+      if rng.below(16) == 0 { job.make_move(whim) }
+    }
+
     moments.push(job)
     for _ in 0..=rng.below(20) { job.advance() }
   }
 
-  moments + [with_space_held(order)]
+  moments
 }
 
 // It takes most of a job to run up a hundred faults.
@@ -45,7 +57,7 @@ fn with_space_held(order: Order) -> Job {
   job
 }
 
-test "the moments have every spot and pace, many faults, black iron and the fire" {
+test "the moments have every spot and pace, many faults, black iron, the fire and waves" {
   moments = moments_of(each(Order.all))
   spots = Set.of(moments.map(job => (job.at, job.face)))
   expect spots.size == section_count * Face.all.size
@@ -55,6 +67,14 @@ test "the moments have every spot and pace, many faults, black iron and the fire
   }
 
   expect moments.any(job => job.has_begun() and job.helper.stance is :resting)
+  expect moments.any(job => job.helper.is_waved_off and job.helper.swing() is not none)
+  expect moments.any(job => job.helper.is_smith_alone() and job.can_strike())
+  for is_waved_off in [false, true] {
+    expect moments.any(
+      job => job.clock < job.hammer_up_time and job.helper.is_waved_off == is_waved_off
+    )
+  }
+
   expect moments.any(job => job.faults > 100)
   expect moments.any(job => job.is_in_fire())
   expect moments.any(job => job.bar.heat[job.at] <= black_heat and not job.is_in_fire())

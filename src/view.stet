@@ -25,11 +25,17 @@ table move_for(key: Key) -> Move? {
   else                                     => none
 }
 
-table key_help(screen: Screen, can_go_back: Bool) -> Str {
-  :orders | _     => "↑↓ choose  Enter take the order  Q quit"
-  :forge  | true  => "←→ slide  ↑↓ turn  Space strike  F reheat  Esc back to orders  P pause  Q quit"
-  :forge  | false => "←→ slide  ↑↓ turn  Space strike  F reheat  Enter hand in  P pause"
-  :score  | _     => "R forge it again  N next order  Q quit"
+// Each of these has to fit in 79 columns.
+fn key_help(app: App) -> Str {
+  match app.screen() {
+    :orders => "↑↓ choose  Enter take the order  Q quit"
+    :forge if app.can_go_back() =>
+      "←→ slide  ↑↓ turn  Space strike  F reheat  W wave  Esc back  P pause  Q quit"
+    :forge if app.job.helper.is_waved_off =>
+      "←→ slide  ↑↓ turn  Space strike  F reheat  W recall  Enter hand in  P pause"
+    :forge => "←→ slide  ↑↓ turn  Space strike  F reheat  W wave off  Enter hand in  P pause"
+    :score => "R forge it again  N next order  Q quit"
+  }
 }
 
 // `is_frozen` says that the terminal has yet to take an earlier frame.
@@ -112,7 +118,7 @@ fn draw(edit frame: Frame, app: App) {
     :score => score_screen.draw(edit stage, app.job)
   }
 
-  stage.put(1, stage_rows - 1, key_help(app.screen(), app.can_go_back()), palette.faint)
+  stage.put(1, stage_rows - 1, key_help(app), palette.faint)
 
   darken(edit frame)
   frame.put_frame(

@@ -284,7 +284,7 @@ test "Enter twice only takes the order, and Esc puts it back unscored" {
   _ = game.screen()
   expect line_with(game.press("j\r\r"), "Spoon") == "Spoon Fit 0% Heat 1200°C Faults 0 Time 2:30"
   expect game.app.job == job.Job.new(:spoon) and game.app.best_scores.is_empty()
-  expect line_with(game.screen(), "Esc") == "Esc back to orders P pause Q quit"
+  expect line_with(game.screen(), "Esc") == "Esc back P pause Q quit"
 
   expect line_with(game.press(escape), "Spoon").starts_with("Spoon 2:30 -")
   expect ui.highlighted_text(game.frame()).contains("Spoon")
@@ -307,12 +307,17 @@ test "Esc from a second try at an order keeps the first one's score" {
   expect line_with(game.press(escape), "Chisel").starts_with("Chisel 1:30 100")
 }
 
-test "W waves the helper off, and back" {
+test "W waves the helper off, and back, and the screen says so" {
   var game = at_the_anvil()
-  _ = game.press(" w")
+  expect game.screen().contains("W wave") and game.press(" ").contains("W wave off")
+  waved = game.press("w")
   expect game.app.job.helper.is_waved_off
-  _ = game.press("W")
-  expect not game.app.job.helper.is_waved_off
+  expect ["WAVED OFF", "SLEDGE: light", "W recall"].all(text => waved.contains(text))
+  expect game.wait(1s).contains("You're working alone")
+
+  back = game.press("W")
+  expect not game.app.job.helper.is_waved_off and not back.contains("WAVED OFF")
+  expect back.contains("The helper is resting") and back.contains("W wave off")
 }
 
 const pause_message = "Paused. Press P to go on, or Q to quit."
@@ -361,6 +366,7 @@ type Step =
   | turn
   | strike
   | reheat
+  | wave
   | enter
   | back
   | pause
@@ -374,6 +380,7 @@ table keys_for(step: Step) -> Str {
   :turn        => "j"
   :strike      => " "
   :reheat      => "f"
+  :wave        => "w"
   :enter       => "\r"
   :back        => "\x1b"
   :pause       => "p"
@@ -388,7 +395,7 @@ test "whatever is pressed, the screen shows the keys that work on it" (steps: [S
   _ = game.press("\r")
   for step in steps {
     screen = if step is :wait { game.wait(400ms) } else { game.press(keys_for(step)) }
-    expect screen.contains(key_help(game.app.screen(), game.app.can_go_back()))
+    expect screen.contains(key_help(game.app))
     expect game.app.screen() is :forge or not game.app.is_paused
   }
 }

@@ -28,7 +28,7 @@ fn main() {
   var screen = tui.Pane.new(80, 24, 0)
   wait_for(terminal, edit screen, "STRIKE IN YOUR TURN")
   terminal.add("\r\r".bytes)
-  wait_for(terminal, edit screen, "Esc back to orders")
+  wait_for(terminal, edit screen, "Esc back")
   terminal.add("\x1b".bytes)
   wait_for(terminal, edit screen, "Enter take the order")
   terminal.add("\r".bytes)
