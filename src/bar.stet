@@ -126,6 +126,11 @@ pub spec fn Shape.differs_only_near(self, before: Shape, at: Section) -> Bool {
   }
 }
 
+// How many units a spot gives up to a blow of this force.
+fn Bar.give(self, at: Section, face: Face, force: Force) -> Units {
+  min(flow(force, @heat[at]), @shape.heights(face)[at] - thinnest)
+}
+
 // Lands a blow on one section, and returns how many units it moved.
 pub fn Bar.strike(edit self, at: Section, face: Face, force: Force) -> Units {
   spec before = old @shape
@@ -142,7 +147,7 @@ pub fn Bar.strike(edit self, at: Section, face: Face, force: Force) -> Units {
 
   claim @shape.differs_only_near(before, at)
 
-  moved = min(flow(force, @heat[at]), @shape.heights(face)[at] - thinnest)
+  moved = @give(at, face, force)
   match face {
     :flat => squeeze(edit @shape.thickness, edit @shape.width, at, moved)
     :edge => squeeze(edit @shape.width, edit @shape.thickness, at, moved)
@@ -162,6 +167,60 @@ fn squeeze(edit struck: Profile, edit across: Profile, at: Section, units: Units
   across[at] += bulge
   if at > 0 { struck[at - 1] += toward_tongs }
   if at < section_count - 1 { struck[at + 1] += along - toward_tongs }
+}
+
+// Where a blow of the peen sends its metal.
+pub type Aim = toward_tongs | toward_tip | sideways
+
+pub fn Aim.is_off_the_bar(self, at: Section) -> Bool {
+  (self is :toward_tongs and at == 0) or (self is :toward_tip and at == section_count - 1)
+}
+
+// Whether this is the shape `before` with this many units moved from one spot to where they were
+// aimed, and nothing else changed.
+pub spec fn Shape.is_peened_from(
+  self,
+  before: Shape,
+  at: Section,
+  face: Face,
+  aim: Aim,
+  units: Int,
+) -> Bool {
+  every section in 0..section_count {
+    is_next =
+      (aim is :toward_tongs and section == at - 1) or (aim is :toward_tip and section == at + 1)
+    up = if section == at { -units } else if is_next { units } else { 0 }
+    across = if section == at and aim is :sideways { units } else { 0 }
+    @thickness[section] == before.thickness[section] + if face is :flat { up } else { across }
+      and @width[section] == before.width[section] + if face is :edge { up } else { across }
+  }
+}
+
+// Lands an aimed blow on one section, and returns how many units it moved.
+pub fn Bar.peen(edit self, at: Section, face: Face, force: Force, aim: Aim) -> Units {
+  proved require not aim.is_off_the_bar(at)
+
+  spec before = old @shape
+  claim result == min(flow(force, @heat[at]), before.heights(face)[at] - thinnest)
+  claim @shape.is_peened_from(before, at, face, aim, result)
+  claim @heat == old @heat
+
+  moved = @give(at, face, force)
+  match face {
+    :flat => drive(edit @shape.thickness, edit @shape.width, at, moved, aim)
+    :edge => drive(edit @shape.width, edit @shape.thickness, at, moved, aim)
+  }
+
+  moved
+}
+
+fn drive(edit struck: Profile, edit across: Profile, at: Section, units: Units, aim: Aim) {
+  struck[at] -= units
+  match aim {
+    :toward_tongs => struck[at - 1] += units
+    :toward_tip => struck[at + 1] += units
+    :sideways => across[at] += units
+  }
 }
 
 // Whether this bar's heat is what's left of `before` after one tick out of the fire.

@@ -35,6 +35,16 @@ test "it's the heat of the spot that counts" {
   expect bar.strike(3, :flat, 9) == 9
 }
 
+test "the peen puts all that it moves in one place" {
+  var bar = Bar.new()
+  expect bar.peen(1, :flat, 2, :toward_tongs) == 2
+  expect bar.peen(4, :flat, 2, :sideways) == 2
+  expect bar.peen(8, :edge, 2, :toward_tip) == 2
+  expect bar.peen(6, :edge, 1, :sideways) == 1
+  expect bar.shape.thickness == [18, 14, 16, 16, 14, 16, 17, 16, 16, 16]
+  expect bar.shape.width == [16, 16, 16, 16, 18, 16, 15, 16, 14, 18]
+}
+
 test "any run of blows keeps all of the metal" (blows: List<Blow>) {
   var bar = Bar.new()
   for blow in blows { _ = bar.strike(blow.at, blow.face, blow.force) }

@@ -1,5 +1,5 @@
 // One order being forged: what the smith can do, and what time does.
-import ./bar { Bar, Face, Section, Units, reheat_time, section_count }
+import ./bar { Aim, Bar, Face, Section, Units, reheat_time, section_count }
 import ./helper { Helper, Swing }
 import ./order { Order }
 import ./tempo { Pace, hand_force, pace_of }
@@ -8,8 +8,14 @@ import ./ticks { tick }
 // How long the smith's hammer takes to come up after a blow that's struck alone.
 const lift_time = 500ms
 
+// The peen scars the iron, so a job has only this many of its blows.
+const peen_blows = 8
+
 // Sliding the bar left brings its tip toward the hammers.
-pub type Move = slide_left | slide_right | turn | strike | reheat | wave | hand_in
+pub type Move = slide_left | slide_right | turn | strike | peen(Aim) | reheat | wave | hand_in
+
+// Why the peen would move no metal.
+pub type Refusal = helper_working | sledge_up | none_left | black | too_thin | no_section
 
 // What came of a blow, with the units that it moved.
 pub type Impact = hand(Units) | sledge(Pace, Units) | bare_anvil | out_of_turn
@@ -29,7 +35,9 @@ pub type Job {
   pub readonly last_impact_time: Duration = 0s,
   pub readonly last_out_of_turn_time: Duration? = none,
   pub readonly hammer_up_time: Duration = 0s,  // when the smith can next strike
+  pub readonly peens_left: Size = peen_blows,
 }
+  claim @peens_left <= 8
   // The clock stops at the deadline, and not after it.
   claim 0s <= @clock <= @order.time_allowed and @clock.micros() % tick.micros() == 0
   // A bar that's in the fire has long enough left there to come out at full heat.
@@ -50,7 +58,7 @@ pub fn Job.new(order: Order) -> Job {
   claim result.helper.blows.is_empty() and result.helper.stance is :resting
   claim result.clock == 0s and result.faults == 0 and not result.is_handed_in
   claim result.last_out_of_turn_time is none
-  claim not result.helper.is_waved_off and result.hammer_up_time == 0s
+  claim not result.helper.is_waved_off and result.hammer_up_time == 0s and result.peens_left == 8
 
   Job { order, bar: Bar.new(), helper: Helper.new() }
 }
@@ -61,7 +69,9 @@ pub fn Job.has_begun(self) -> Bool { not @helper.blows.is_empty() }
 pub fn Job.time_left(self) -> Duration { @order.time_allowed - @clock }
 pub fn Job.is_over(self) -> Bool { @is_handed_in or @time_left() <= 0s }
 pub fn Job.is_in_fire(self) -> Bool { @fire_left > 0s }
-fn Job.is_hammer_up(self) -> Bool { @clock >= @hammer_up_time }
+
+// Space and the peen do nothing at all unless the bar is on the anvil and the hammer is up.
+pub fn Job.can_swing_hammer(self) -> Bool { not @is_in_fire() and @clock >= @hammer_up_time }
 
 // The claims use these in place of the functions above, so that they notice a slip in those.
 pub spec fn Job.is_open(self) -> Bool { not @is_handed_in and @clock < @order.time_allowed }
@@ -73,7 +83,43 @@ spec fn Job.is_ready(self) -> Bool { @is_open() and @is_on_anvil() and @hammer_u
 pub fn Job.can_strike(self) -> Bool {
   claim result == (@is_ready() and (@is_alone() or @helper.is_smiths_turn()))
 
-  not @is_over() and not @is_in_fire() and @is_hammer_up() and @helper.is_smiths_turn()
+  not @is_over() and @can_swing_hammer() and @helper.is_smiths_turn()
+}
+
+// How many units Space would take from the spot under the hammers.
+spec fn Job.hand_units(self) -> Int {
+  min(bar.flow(hand_force, @bar.heat[@at]), @bar.shape.heights(@face)[@at] - 2)
+}
+
+spec fn Job.can_peen(self, aim: Aim) -> Bool {
+  @is_alone() and @peens_left > 0 and @hand_units() > 0 and match aim {
+    :toward_tongs => @at > 0
+    :toward_tip => @at < section_count - 1
+    :sideways => true
+  }
+}
+
+pub fn Job.peen_refusal(self, aim: Aim) -> Refusal? {
+  claim (result is none) == @can_peen(aim)
+
+  // The reason that's given is true.
+  claim match result {
+    some(:helper_working) => not @helper.is_waved_off
+    some(:sledge_up) => @helper.is_waved_off and @helper.swing() is not none
+    some(:none_left) => @peens_left == 0
+    some(:black) => @bar.heat[@at] <= 600 * bar.degree
+    some(:too_thin) => @bar.shape.heights(@face)[@at] == 2
+    some(:no_section) =>
+      (aim is :toward_tongs and @at == 0) or (aim is :toward_tip and @at == section_count - 1)
+    none => true
+  }
+
+  if not @helper.is_waved_off { return :helper_working }
+  if not @helper.is_smith_alone() { return :sledge_up }
+  if @peens_left == 0 { return :none_left }
+  if @bar.heat[@at] <= bar.black_heat { return :black }
+  if @bar.shape.heights(@face)[@at] <= bar.thinnest { return :too_thin }
+  if aim.is_off_the_bar(@at) { :no_section } else { none }
 }
 
 // Whether the whole bar is as one blow of this force leaves it, on the spot under the hammers.
@@ -101,15 +147,26 @@ pub fn Job.make_move(edit self, move: Move) {
   claim @spares_far_and_cold_metal(before)
 
   // A blow that counts is all that moves metal. The helper notices only that, and a wave.
-  spec is_blow = move is :strike and before.can_strike()
+  spec is_peened = move is :peen(aim) and before.is_ready() and before.can_peen(aim)
+  spec is_blow = is_peened or (move is :strike and before.can_strike())
+  claim if is_blow and move is :strike { @is_struck_from(before, hand_force) }
   claim if is_blow {
-    @is_struck_from(before, hand_force)
-      and @helper.is_blow_after(before.helper, @clock)
-      and not @can_strike()
+    @helper.is_blow_after(before.helper, @clock) and not @can_strike()
   } else if move is :wave and before.is_running() {
     @bar == before.bar and @helper.is_wave_after(before.helper)
   } else {
     @bar == before.bar and @helper == before.helper
+  }
+
+  // Each blow of the peen uses one up, and nothing gives one back. Otherwise its keys do nothing.
+  claim @peens_left == before.peens_left - if is_peened { 1 } else { 0 }
+  claim if move is :peen(_) and @peens_left == before.peens_left { self == before }
+
+  // One that the smith is charged for moves as much as Space would, all to where it was aimed.
+  claim if @peens_left != before.peens_left {
+    move is :peen(aim)
+      and @bar.shape != before.bar.shape
+      and @bar.shape.is_peened_from(before.bar.shape, @at, @face, aim, before.hand_units())
   }
 
   // No swing starts while the helper is waved off, and only a wave calls the helper back.
@@ -119,7 +176,7 @@ pub fn Job.make_move(edit self, move: Move) {
   // A blow that's struck alone keeps the hammer down for half a second, and nothing else does.
   claim @hammer_up_time
     == if is_blow and before.is_alone() { @clock + 500ms } else { before.hammer_up_time }
-  claim if move is :strike and before.clock < before.hammer_up_time { self == before }
+  claim if move is :strike | :peen(_) and before.clock < before.hammer_up_time { self == before }
   claim if before.is_alone() { @faults == before.faults }
 
   // Nothing that the smith does alters a swing that's being shown.
@@ -136,7 +193,7 @@ pub fn Job.make_move(edit self, move: Move) {
   claim @faults
     == before.faults + if is_out_of_turn and not before.is_swing_faulted { 1 } else { 0 }
   claim @is_swing_faulted == (before.is_swing_faulted or is_out_of_turn)
-  claim if is_swung {
+  claim if is_swung or is_peened {
     (@last_impact is some(:out_of_turn)) == is_out_of_turn and @last_impact_time == @clock
   } else {
     @last_impact == before.last_impact and @last_impact_time == before.last_impact_time
@@ -166,7 +223,8 @@ pub fn Job.make_move(edit self, move: Move) {
     :slide_left => if @at < section_count - 1 { @at += 1 }
     :slide_right => if @at > 0 { @at -= 1 }
     :turn => @face = @face.turned()
-    :strike => if not @is_in_fire() and @is_hammer_up() { @strike() }
+    :strike => if @can_swing_hammer() { @strike() }
+    :peen(aim) => if @can_swing_hammer() and @peen_refusal(aim) is none { @peen(aim) }
     :reheat => if @has_begun() and not @is_in_fire() { @fire_left = reheat_time }
     :wave => if @has_begun() { @helper.see_wave() }
     :hand_in => if @has_begun() { @is_handed_in = true }
@@ -174,6 +232,8 @@ pub fn Job.make_move(edit self, move: Move) {
 }
 
 fn Job.strike(edit self) {
+  proved require @can_swing_hammer()
+
   if @helper.is_smiths_turn() {
     moved = @bar.strike(@at, @face, hand_force)
     @count_blow(moved)
@@ -185,8 +245,16 @@ fn Job.strike(edit self) {
   }
 }
 
+fn Job.peen(edit self, aim: Aim) {
+  proved require @can_swing_hammer() and @can_peen(aim)
+
+  moved = @bar.peen(@at, @face, hand_force, aim)
+  @peens_left -= 1
+  @count_blow(moved)
+}
+
 fn Job.count_blow(edit self, moved: Units) {
-  proved require @helper.is_smiths_turn() and @is_hammer_up()
+  proved require @can_swing_hammer() and @helper.is_smiths_turn()
 
   if @helper.is_smith_alone() { @hammer_up_time = @clock + lift_time }
   @helper.hear_blow(@clock)
@@ -204,7 +272,7 @@ pub fn Job.advance(edit self) {
   claim @last_out_of_turn_time == before.last_out_of_turn_time
   claim @at == before.at and @face == before.face
   claim @is_handed_in == before.is_handed_in and @order == before.order
-  claim @hammer_up_time == before.hammer_up_time
+  claim @hammer_up_time == before.hammer_up_time and @peens_left == before.peens_left
 
   // A helper who has been waved off stays so, and starts no swing.
   claim @helper.is_waved_off == before.helper.is_waved_off

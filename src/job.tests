@@ -228,3 +228,50 @@ test "whatever the smith does, no swing starts between a wave and the next" (
     }
   }
 }
+
+// The spots that differ between two shapes, and by how much.
+fn changes(before: bar.Shape, after: bar.Shape) -> Set<(Face, Int, Int)> {
+  var found = Set<(Face, Int, Int)>()
+  for face in Face.all {
+    for at in 0..section_count {
+      change = after.heights(face)[at] - before.heights(face)[at]
+      if change != 0 { found.add((face, at, change)) }
+    }
+  }
+
+  found
+}
+
+// Generated moves seldom get far with the peen, so this smith starts alone, and tries it
+// after every other move.
+test "a job gets eight peen blows at most, and each moves what Space would to where it's aimed" (
+  steps: [(Move, Aim, u8); 24],
+) {
+  var job = alone(), peened = 0
+  for (move, aim, ticks) in steps {
+    if move is not :hand_in | :peen(_) { job.make_move(move) }
+    job.wait(tick * ticks)
+
+    (before, at, face) = (job, job.at, job.face)
+    var struck = copy job
+    struck.make_move(:strike)
+    units = before.bar.shape.heights(face)[at] - struck.bar.shape.heights(face)[at]
+    (to_face, to) = match aim {
+      :toward_tongs => (face, at - 1)
+      :toward_tip => (face, at + 1)
+      :sideways => (face.turned(), at)
+    }
+
+    job.make_move(:peen(aim))
+    if before.helper.is_smith_alone() and peened < 8 and units > 0 and 0 <= to < section_count {
+      peened += 1
+      expect changes(before.bar.shape, job.bar.shape)
+        == Set.of([(face, at, -units), (to_face, to, units)])
+      expect job.helper == struck.helper and not job.can_strike() and job.faults == before.faults
+    } else {
+      expect job == before
+    }
+
+    expect job.peens_left == 8 - peened
+  }
+}

@@ -19,6 +19,9 @@ table move_for(key: Key) -> Move? {
   :right or :char('l')                     => :slide_right
   :up or :down or :char('k') or :char('j') => :turn
   :char(' ')                               => :strike
+  :char('a')                               => :peen(:toward_tongs)
+  :char('d')                               => :peen(:toward_tip)
+  :char('s')                               => :peen(:sideways)
   :char('f')                               => :reheat
   :char('w')                               => :wave
   :enter                                   => :hand_in

@@ -320,6 +320,108 @@ test "W waves the helper off, and back, and the screen says so" {
   expect back.contains("The helper is resting") and back.contains("W wave off")
 }
 
+// Presses each set of keys at its time on the job's clock, and returns the last screen.
+fn Game.play(edit self, presses: [(Duration, Str)]) -> Text {
+  for (time, keys) in presses {
+    _ = @wait_until(time)
+    _ = @press(keys)
+  }
+
+  @screen()
+}
+
+// Presses a key at this time, which has to leave the job as it is.
+fn Game.press_in_vain(edit self, time: Duration, key: Str) -> Text {
+  _ = @wait_until(time)
+  before = @app.job
+  screen = @press(key)
+  expect @app.job == before
+  screen
+}
+
+fn waved_off() -> Game {
+  var game = at_the_anvil()
+  _ = game.play([(0s, " "), (200ms, "w")])
+  game
+}
+
+test "the peen waits for the swing that was waved off, which is the last" {
+  var game = waved_off()
+  _ = game.press_in_vain(400ms, "d")
+  expect game.play([(500ms, " ")]).contains("Faults 1")
+  _ = game.wait_until(10s)
+  job = game.app.job
+  expect job.last_impact == :sledge(:slow, 4) and job.last_impact_time == 900ms
+  expect job.bar.shape.thickness[4..=6] == [18, 10, 19] and job.bar.shape.width[5] == 17
+  expect job.peens_left == 8 and job.faults == 1
+}
+
+test "D, A and S aim the peen, and its blows count the helper back in" {
+  var game = waved_off()
+  _ = game.play([(1s, "d")])
+  _ = game.press_in_vain(1200ms, "a")
+  _ = game.play([(1600ms, "a"), (2200ms, "s")])
+  shape = game.app.job.bar.shape
+  expect shape.thickness[4..=6] == [20, 4, 21] and shape.width[5] == 19
+  expect game.app.job.peens_left == 5 and game.app.job.faults == 0
+
+  _ = game.play([(2300ms, "w")])
+  _ = game.press_in_vain(2500ms, " ")
+  expect game.play([(2600ms, left), (2800ms, " ")]).contains("SLEDGE: heavy")
+  _ = game.wait_until(3200ms)
+  job = game.app.job
+  expect job.last_impact == :sledge(:quick, 10) and job.last_impact_time == 3200ms
+  expect job.bar.shape.thickness[5..=7] == [8, 9, 21] and job.faults == 0
+}
+
+test "a second W in the same swing undoes the first" {
+  var game = waved_off()
+  _ = game.play([(400ms, "w")])
+  for time in [900ms, 2700ms, 4500ms] {
+    _ = game.wait_until(time)
+    expect game.app.job.last_impact is some(:sledge(:slow, _))
+    expect game.app.job.last_impact_time == time
+  }
+}
+
+test "the peen moves less as the iron cools, and nothing when it's black or in the fire" {
+  var game = waved_off()
+  _ = game.play([(15s, "d")])
+  expect game.app.job.last_impact == :hand(1)
+  _ = game.press_in_vain(30s, "d")
+  _ = game.play([(31s, "f")])
+  _ = game.press_in_vain(33s, "d")
+  _ = game.play([(37s, "d")])
+  job = game.app.job
+  expect job.last_impact == :hand(2) and job.peens_left == 6
+  expect job.bar.shape.thickness[4..=6] == [18, 7, 22]
+}
+
+test "the peen stops at the tip, at 2 units and after eight blows, and a new job has eight more" {
+  var game = waved_off()
+  _ = game.play([(950ms, left.repeat(4))])
+  _ = game.press_in_vain(1s, "d")
+  for second in 2..=8 { _ = game.play([(1s * second, "a")]) }
+  expect game.app.job.bar.shape.thickness[8..] == [30, 2]
+  _ = game.press_in_vain(9s, "a")
+
+  _ = game.play([(10s, "{up}a")])
+  expect game.app.job.bar.shape.width[8..] == [17, 15] and game.app.job.peens_left == 0
+  _ = game.press_in_vain(11s, "a")
+  _ = game.play([(12s, " ")])
+  expect game.app.job.bar.shape.width[8..] == [18, 14]
+
+  _ = game.press("\rr")
+  expect game.app.job.peens_left == 8 and game.press(" ").contains("SLEDGE: light")
+}
+
+test "W and the peen do nothing before the first blow" {
+  var game = at_the_anvil()
+  _ = game.press("wasd")
+  expect game.wait(2s).contains("Time 1:30") and game.app.job == job.Job.new(:chisel)
+  expect game.press(" ").contains("SLEDGE: light")
+}
+
 const pause_message = "Paused. Press P to go on, or Q to quit."
 
 test "Q pauses a job whose clock is running, and a second Q quits" {
@@ -365,6 +467,7 @@ type Step =
   | slide_right
   | turn
   | strike
+  | peen
   | reheat
   | wave
   | enter
@@ -379,6 +482,7 @@ table keys_for(step: Step) -> Str {
   :slide_right => "l"
   :turn        => "j"
   :strike      => " "
+  :peen        => "d"
   :reheat      => "f"
   :wave        => "w"
   :enter       => "\r"
