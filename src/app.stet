@@ -1,5 +1,5 @@
 // The game's state, and how it follows the real clock. This module knows nothing about drawing.
-import ./job { Job, Move }
+import ./job { Job, Move, Refusal }
 import ./order { Order }
 import ./score { score_of }
 import ./ticks { tick }
@@ -8,12 +8,19 @@ import ./ticks { tick }
 // could go by between two frames.
 const longest_step = 100ms
 
+// How long the player is told why a peen key did nothing.
+const refusal_time = 1s
+
 pub type App {
   pub readonly job: Job,  // In the order book, this is a new job for the order that's selected.
   pub readonly is_paused: Bool = false,
   pub readonly best_scores: Map<Order, Int> = Map(),
   is_choosing: Bool = true,
   played_to: Duration = 0s,  // the real time that the job has been brought up to
+
+  // This is timed here and not by the job's clock, which stands still until the first blow.
+  last_refusal: Refusal? = none,
+  refusal_left: Duration = 0s,
 }
   claim @played_to >= 0s
 
@@ -56,6 +63,12 @@ pub fn App.is_clock_running(self) -> Bool {
 pub fn App.start(edit self) {
   @job = Job.new(@job.order)
   @is_choosing = false
+  @last_refusal = none
+}
+
+// Why a peen key did nothing, if one has in the last second of play.
+pub fn App.refusal(self) -> Refusal? {
+  if @refusal_left > 0s { @last_refusal } else { none }
 }
 
 pub fn App.toggle_pause(edit self) { @is_paused = not @is_paused }
@@ -68,6 +81,11 @@ pub fn App.make_move(edit self, move: Move) {
   claim @is_paused == old @is_paused and @played_to == old @played_to
 
   if @is_paused { return }
+  if move is :peen(aim) and @job.can_swing_hammer() and @job.peen_refusal(aim) is some(reason) {
+    @last_refusal = reason
+    @refusal_left = refusal_time
+  }
+
   @job.make_move(move)
   @keep_best_score()
 }
@@ -94,7 +112,10 @@ pub fn App.catch_up(edit self, now: Duration) {
     invariant @job.order == (old @job).order and @job.clock <= old @job.clock + tick * done
 
     @played_to += tick
-    if not @is_paused { @job.advance() }
+    if not @is_paused {
+      @job.advance()
+      if @refusal_left > 0s { @refusal_left -= tick }
+    }
   }
 
   @keep_best_score()

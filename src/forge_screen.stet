@@ -2,7 +2,7 @@
 import extra/tui { Frame, Style }
 import ./bar { Face, Heat, black_heat, degree }
 import ./hammers
-import ./job { Job }
+import ./job { Job, Refusal }
 import ./palette { alarm, faint, ink, plain, strong }
 import ./picture { Picture, section_columns }
 
@@ -25,10 +25,12 @@ const flames = [
   " ▴▲ ▴▲ ▴▲▴ ▲▴ ▴ ▲▴▲ ▴▲▴▲ ▴ ▴▲ ▲▴▲ ▴ ▲▴ ▲",
 ]
 
-pub fn draw(edit frame: Frame, job: Job, is_paused: Bool) {
+// `refusal` is why a peen key has just done nothing.
+pub fn draw(edit frame: Frame, job: Job, is_paused: Bool, refusal: Refusal? = none) {
   // The header, the beat and the advice are in every frame, even in the fire or a pause.
   claim draw_header(job: job) called and hammers.draw_beat(job: job) called
-  claim draw_advice(job: job, is_paused: is_paused) called
+  claim draw_advice(job: job, is_paused: is_paused, refusal: refusal) called
+  claim Frame.put(text: "Peen blows {job.peens_left}") called
 
   // The picture under the hammers is of the face that they'll hit, and the lower one of the other.
   claim any Picture.draw_from_side(shown) returned _ {
@@ -63,7 +65,8 @@ pub fn draw(edit frame: Frame, job: Job, is_paused: Bool) {
   frame.put(1, above_row, "Turn for the {measure(job.face.turned())}", faint)
 
   hammers.draw_beat(edit frame, job, beat_row)
-  draw_advice(edit frame, job, is_paused)
+  frame.put(1, beat_row, "Peen blows {job.peens_left}", plain)
+  draw_advice(edit frame, job, is_paused, refusal)
 }
 
 table measure(face: Face) -> Str {
@@ -128,7 +131,7 @@ fn draw_tongs(edit frame: Frame, left: Int) {
   frame.put(left - 12, bar_floor, "━━━━━━━━┻━━━", faint)
 }
 
-fn draw_advice(edit frame: Frame, job: Job, is_paused: Bool) {
+fn draw_advice(edit frame: Frame, job: Job, is_paused: Bool, refusal: Refusal?) {
   // Only a pause hides the warning in the second after a blow out of turn.
   claim if not is_paused and job.last_out_of_turn_time is some(time) and job.clock < time + 1s {
     Frame.put(text: "Out of turn!") called
@@ -144,12 +147,12 @@ fn draw_advice(edit frame: Frame, job: Job, is_paused: Bool) {
 
   is_warned = not is_paused and job.last_out_of_turn_time is some(time) and job.clock - time < 1s
   if is_warned { frame.put(1, advice_row, warning, alarm) }
-  (text, style) = advice(job, is_paused, is_warned)
+  (text, style) = advice(job, is_paused, is_warned, refusal)
   frame.put(if is_warned { warning.size + 2 } else { 1 }, advice_row, text, style)
 }
 
 // If `is_warned`, this follows the warning on its line.
-fn advice(job: Job, is_paused: Bool, is_warned: Bool) -> (Text, Style) {
+fn advice(job: Job, is_paused: Bool, is_warned: Bool, refusal: Refusal?) -> (Text, Style) {
   // The only good news is that it fits.
   claim if result.1 == palette.good { job.order.fit(job.bar.shape) == 100 }
 
@@ -157,12 +160,14 @@ fn advice(job: Job, is_paused: Bool, is_warned: Bool) -> (Text, Style) {
   news = if job.clock - job.last_impact_time < 1s { job.last_impact } else { none }
   if is_paused {
     ("Paused. Press P to go on, or Q to quit.", strong)
-  } else if not job.has_begun() {
-    ("Slide a + under the hammers. The clock starts at your first blow.", plain)
   } else if job.order.fit(job.bar.shape) == 100 and not job.is_in_fire() {
     ("It fits! Press Enter before another blow spoils it.", palette.good)
   } else if is_warned {
     ("Let the sledge land, and then strike once.", alarm)
+  } else if refusal is some(reason) and not job.is_in_fire() {
+    (explanation(reason), strong)
+  } else if not job.has_begun() {
+    ("Slide a + under the hammers. The clock starts at your first blow.", plain)
   } else if news is some(:bare_anvil) {
     ("The sledge rings on the bare anvil.", strong)
   } else if job.is_in_fire() {
@@ -172,7 +177,7 @@ fn advice(job: Job, is_paused: Bool, is_warned: Bool) -> (Text, Style) {
   } else if heat <= 750 * degree {
     ("The iron is dull, and moves very little. F reheats it.", strong)
   } else if job.helper.is_smith_alone() {
-    ("You're working alone, and there are no turns.", plain)
+    ("You're working alone. Peen with A toward the tongs, D the tip, or S sideways.", plain)
   } else if job.helper.is_waved_off {
     ("The helper will put the sledge down once it has landed.", plain)
   } else if job.helper.stance is :resting {
@@ -180,4 +185,13 @@ fn advice(job: Job, is_paused: Bool, is_warned: Bool) -> (Text, Style) {
   } else {
     (job.order.brief, faint)
   }
+}
+
+table explanation(refusal: Refusal) -> Str {
+  :helper_working => "The peen is for working alone. Once you've struck, W waves the helper off."
+  :sledge_up      => "The peen has to wait until the sledge has landed, and you're alone."
+  :none_left      => "No peen blows are left. The iron won't take more scars."
+  :black          => "The peen can't move black iron. Press F to reheat it."
+  :too_thin       => "The peen can't take more from this spot, which is down to 2 units."
+  :no_section     => "The peen can't send metal that way. There's no section on that side."
 }

@@ -98,6 +98,12 @@ test "the gauges give both faces, and mark the spot that's under the hammers" {
   }
 }
 
+test "the forge always shows how many peen blows are left" {
+  for job in moments_of(each(Order.all)) {
+    expect words_in(drawn(job), beat_row)[..4] == ["Peen", "blows", "{job.peens_left}", "YOU"]
+  }
+}
+
 test "each section glows with its own heat" {
   for job in moments_of(each(Order.all)) {
     for face in Face.all {
@@ -218,6 +224,25 @@ test "the warning doesn't hide that the piece fits" {
   expect job.helper.swing() is not none
   expect words_in(drawn(job), advice_row).join(" ")
     == "Out of turn! It fits! Press Enter before another blow spoils it."
+}
+
+test "why the peen did nothing gives way to just the warning, the fit, a pause and the fire" {
+  reason = each(Refusal.all)
+  for job in moments_of(:chisel).filter(job => job.clock < 60s) + [fitted] {
+    for is_paused in [false, true] {
+      var frame = Frame.new((80, 24))
+      draw(edit frame, job, is_paused, reason)
+      line = words_in(frame, advice_row).join(" ")
+      usual = words_in(drawn(job), advice_row).join(" ")
+      if is_paused {
+        expect line.starts_with("Paused")
+      } else if usual.contains("Out of turn!") or usual.contains("It fits!") or job.is_in_fire() {
+        expect line == usual
+      } else {
+        expect line == explanation(reason)
+      }
+    }
+  }
 }
 
 // A move, and how many ticks go by after it. The longest wait just outlasts a warning.

@@ -8,11 +8,11 @@ import ./tempo { Pace }
 // How long the smith leaves between blows, for ten seconds each. The shortest makes many faults.
 const gaps = [0s, 1200ms, 1900ms, 0s, 850ms, 9s]
 
-// Moments from a job in which the helper works throughout, and from one with many waves. The last
-// is from a third job, with far more faults.
+// Moments from a job in which the helper works throughout, and from one with waves and the peen.
+// The last is from a third job, with far more faults.
 pub fn moments_of(order: Order) -> List<Job> {
   restless(order, [])
-    + restless(order, [:wave]).filter(job => job.clock < 60s)
+    + restless(order, [:wave, :peen(:toward_tip), :peen(:sideways)]).filter(job => job.clock < 60s)
     + [with_space_held(order)]
 }
 
@@ -57,7 +57,7 @@ fn with_space_held(order: Order) -> Job {
   job
 }
 
-test "the moments have every spot and pace, many faults, black iron, the fire and waves" {
+test "the moments have every spot and pace, many faults, black iron, the fire, waves and the peen" {
   moments = moments_of(each(Order.all))
   spots = Set.of(moments.map(job => (job.at, job.face)))
   expect spots.size == section_count * Face.all.size
@@ -75,6 +75,7 @@ test "the moments have every spot and pace, many faults, black iron, the fire an
     )
   }
 
+  expect moments.any(job => job.peens_left < 6)
   expect moments.any(job => job.faults > 100)
   expect moments.any(job => job.is_in_fire())
   expect moments.any(job => job.bar.heat[job.at] <= black_heat and not job.is_in_fire())

@@ -34,6 +34,8 @@ fn key_help(app: App) -> Str {
     :orders => "↑↓ choose  Enter take the order  Q quit"
     :forge if app.can_go_back() =>
       "←→ slide  ↑↓ turn  Space strike  F reheat  W wave  Esc back  P pause  Q quit"
+    :forge if app.job.helper.is_smith_alone() =>
+      "←→↑↓ move  Space strike  A S D peen  F reheat  W recall  Enter hand in  P pause"
     :forge if app.job.helper.is_waved_off =>
       "←→ slide  ↑↓ turn  Space strike  F reheat  W recall  Enter hand in  P pause"
     :forge => "←→ slide  ↑↓ turn  Space strike  F reheat  W wave off  Enter hand in  P pause"
@@ -117,7 +119,7 @@ fn draw(edit frame: Frame, app: App) {
   darken(edit stage)
   match app.screen() {
     :orders => order_screen.draw(edit stage, app)
-    :forge => forge_screen.draw(edit stage, app.job, app.is_paused)
+    :forge => forge_screen.draw(edit stage, app.job, app.is_paused, app.refusal())
     :score => score_screen.draw(edit stage, app.job)
   }
 

@@ -347,7 +347,7 @@ fn waved_off() -> Game {
 
 test "the peen waits for the swing that was waved off, which is the last" {
   var game = waved_off()
-  _ = game.press_in_vain(400ms, "d")
+  expect game.press_in_vain(400ms, "d").contains("until the sledge has landed")
   expect game.play([(500ms, " ")]).contains("Faults 1")
   _ = game.wait_until(10s)
   job = game.app.job
@@ -359,7 +359,7 @@ test "the peen waits for the swing that was waved off, which is the last" {
 test "D, A and S aim the peen, and its blows count the helper back in" {
   var game = waved_off()
   _ = game.play([(1s, "d")])
-  _ = game.press_in_vain(1200ms, "a")
+  expect not game.press_in_vain(1200ms, "a").contains("The peen")
   _ = game.play([(1600ms, "a"), (2200ms, "s")])
   shape = game.app.job.bar.shape
   expect shape.thickness[4..=6] == [20, 4, 21] and shape.width[5] == 19
@@ -388,9 +388,9 @@ test "the peen moves less as the iron cools, and nothing when it's black or in t
   var game = waved_off()
   _ = game.play([(15s, "d")])
   expect game.app.job.last_impact == :hand(1)
-  _ = game.press_in_vain(30s, "d")
+  expect game.press_in_vain(30s, "d").contains("The peen can't move black iron")
   _ = game.play([(31s, "f")])
-  _ = game.press_in_vain(33s, "d")
+  expect game.press_in_vain(33s, "d").contains("In the fire")
   _ = game.play([(37s, "d")])
   job = game.app.job
   expect job.last_impact == :hand(2) and job.peens_left == 6
@@ -400,19 +400,18 @@ test "the peen moves less as the iron cools, and nothing when it's black or in t
 test "the peen stops at the tip, at 2 units and after eight blows, and a new job has eight more" {
   var game = waved_off()
   _ = game.play([(950ms, left.repeat(4))])
-  _ = game.press_in_vain(1s, "d")
+  expect game.press_in_vain(1s, "d").contains("no section on that side")
   for second in 2..=8 { _ = game.play([(1s * second, "a")]) }
   expect game.app.job.bar.shape.thickness[8..] == [30, 2]
-  _ = game.press_in_vain(9s, "a")
+  expect game.press_in_vain(9s, "a").contains("down to 2 units")
 
   _ = game.play([(10s, "{up}a")])
   expect game.app.job.bar.shape.width[8..] == [17, 15] and game.app.job.peens_left == 0
-  _ = game.press_in_vain(11s, "a")
+  expect game.press_in_vain(11s, "a").contains("No peen blows are left")
   _ = game.play([(12s, " ")])
   expect game.app.job.bar.shape.width[8..] == [18, 14]
 
-  _ = game.press("\rr")
-  expect game.app.job.peens_left == 8 and game.press(" ").contains("SLEDGE: light")
+  expect game.press("\rr").contains("Peen blows 8") and game.press(" ").contains("SLEDGE: light")
 }
 
 test "W and the peen do nothing before the first blow" {
@@ -420,6 +419,43 @@ test "W and the peen do nothing before the first blow" {
   _ = game.press("wasd")
   expect game.wait(2s).contains("Time 1:30") and game.app.job == job.Job.new(:chisel)
   expect game.press(" ").contains("SLEDGE: light")
+}
+
+test "the advice says why the peen did nothing for a second of play, even before the first blow" {
+  var game = at_the_anvil()
+  if each(false, true) { _ = game.press(" ") }
+  reason = "The peen is for working alone"
+  expect game.press(each("a", "s", "d")).contains(reason)
+  if each(false, true) {
+    expect not game.press("p").contains(reason)
+    _ = game.wait(2s)
+    _ = game.press("p")
+  }
+
+  expect game.wait(900ms).contains(reason)
+  game.session.advance(90ms)
+  expect game.press("x").contains(reason)
+  game.session.advance(10ms)
+  expect not game.press("x").contains(reason)
+}
+
+test "no reason is given later for a peen key in a pause, in the fire or in another job" {
+  var game = at_the_anvil()
+  match each(0..3) {
+    0 => _ = game.press(" pdp")
+    1 => _ = game.play([(0s, " f"), (4900ms, "d"), (5s, "x")])
+    else => _ = game.press(" d\rr")
+  }
+
+  expect game.app.screen() is :forge and not game.app.job.is_in_fire()
+  expect not game.screen().contains("The peen")
+}
+
+test "the line of keys offers the peen just while the smith is alone" {
+  var game = waved_off()
+  expect not game.screen().contains("A S D peen")
+  expect game.wait(1s).contains("A S D peen")
+  expect not game.press("w").contains("A S D peen")
 }
 
 const pause_message = "Paused. Press P to go on, or Q to quit."
@@ -500,6 +536,7 @@ test "whatever is pressed, the screen shows the keys that work on it" (steps: [S
   for step in steps {
     screen = if step is :wait { game.wait(400ms) } else { game.press(keys_for(step)) }
     expect screen.contains(key_help(game.app))
+    expect key_help(game.app).char_count() < stage_columns
     expect game.app.screen() is :forge or not game.app.is_paused
   }
 }
@@ -510,7 +547,12 @@ test "Esc is offered, and does anything, just in an unpaused forge before a blow
   var game = at_the_anvil()
   for step in steps {
     screen = if step is :wait { game.wait(400ms) } else { game.press(keys_for(step)) }
-    is_possible = screen.contains("The clock starts at your first blow")
+    is_in_forge = screen.contains("Space strike") and not screen.contains("Paused")
+    is_possible = is_in_forge and game.app.job.helper.blows.is_empty()
+    if game.app.refusal() is none {
+      expect screen.contains("The clock starts at your first blow") == is_possible
+    }
+
     expect screen.contains("Esc") == is_possible
 
     before = game.app

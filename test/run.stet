@@ -36,6 +36,10 @@ fn main() {
   terminal.add(" ".bytes)
   wait_for(terminal, edit screen, "SLEDGE: light")
   wait_for(terminal, edit screen, "Time 1:29")
+  terminal.add("w".bytes)
+  wait_for(terminal, edit screen, "A S D peen")
+  terminal.add("d".bytes)
+  wait_for(terminal, edit screen, "Peen blows 7")
   terminal.add("q".bytes)
   wait_for(terminal, edit screen, "Paused. Press P to go on, or Q to quit.")
   terminal.add("p\r".bytes)
