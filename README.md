@@ -1,5 +1,5 @@
 # Strike in Your Turn
-A blacksmithing game for the terminal. You and a helper with a sledge strike on alternate beats. Between blows you slide and turn a cooling bar, to push its metal into a chisel, a spoon or a hook. The finished piece is laid over its pattern and scored.
+A blacksmithing game for the terminal. You and a helper with a sledge strike on alternate beats. Between blows you slide and turn a cooling bar, to push its metal into a chisel, a spoon or a hook. The finished piece is laid over its pattern and scored, with the whole pattern drawn beside it.
 
     stet build
     tmp/main
@@ -12,6 +12,8 @@ It needs a terminal of at least 80 by 24, and looks best in full color. With no 
 | ← → or H L | Slide the bar |
 | ↑ ↓ or K J | Turn it, to work its thickness or its width |
 | Space | Strike |
+| W | Wave the helper off, or back |
+| A, D, S | Peen toward the tongs, toward the tip or sideways, while you're alone |
 | F | Reheat, which takes five seconds |
 | Enter | Hand the piece in, once you've struck it |
 | Esc | Go back to the order book, until your first blow |
@@ -29,6 +31,12 @@ The ball on the track shows whose beat it is. Strike as it reaches YOU to hold t
 | more than 1.5 seconds | light | 4 |
 
 Your own hammer moves 2. Every blow moves less as the iron cools, and nothing at 600°C.
+
+Finish alone. Once you've waved the helper off, no new swing starts, though one that's up lands as usual. After that you're alone, and there are no turns or faults. But after each blow your hammer takes half a second to come up, and YOU is lit when it has.
+
+Alone, you can aim a blow with the peen. It takes as many units as Space would, and puts them all in one place: A in the next section toward the tongs, D in the next toward the tip, and S in the same section's other measure. The peen scars the iron, so a job has eight of these blows. They cost no points, and a key that can't move metal doesn't use one up.
+
+If you call the helper back while that last swing is still up, all goes on as if you hadn't waved. Otherwise the helper rests until your next blow. Blows that you strike alone count toward the pace, so you can count the helper in.
 
 Each percent of fit earns 10 points. Each spare second earns up to 3, in proportion to the fit, and each fault costs 5. Your first blow out of turn during a swing is a fault, and any more before that swing lands cost nothing.
 

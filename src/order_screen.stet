@@ -9,14 +9,16 @@ import ./picture { Picture }
 
 const piece_column = 38
 
-const lesson = [
-  "Strike once, and your helper's sledge follows. Then it's your turn again.",
-  "Between blows, slide the bar or turn it, to bring a high spot (+) under the",
-  "hammers. Each blow squeezes metal into the next sections, and out sideways.",
-  "",
-  "Strike early, and the helper swings faster and harder. Let a turn go by, and",
-  "the helper eases off. Rough out with heavy blows, and finish with light ones.",
-  "Cool iron hardly moves, so reheat it. A number within 2 of zero is a fit.",
+pub const lesson = [
+  "• Strike once, and your helper's sledge follows. Then it's your turn again.",
+  "  Between blows, slide the bar or turn it, to bring a high spot (+) under the",
+  "  hammers. Each blow squeezes metal into the next sections, and out sideways.",
+  "• Strike early, and the helper swings faster and harder. Let a turn go by, and",
+  "  the helper eases off. Rough out with heavy blows, and finish with light ones.",
+  "  Cool iron hardly moves, so reheat it. A number within 2 of zero is a fit.",
+  "• W waves the helper off, or back for your next blow. Alone there are no turns,",
+  "  but your hammer takes half a second to come up. Alone you can also aim eight",
+  "  peen blows a job: A sends metal toward the tongs, D to the tip, S sideways.",
 ]
 
 pub fn draw(edit frame: Frame, app: App) {
@@ -38,5 +40,5 @@ pub fn draw(edit frame: Frame, app: App) {
   frame.put(piece_column, 12, "from above", faint)
   frame.put(piece_column, 0, chosen.brief, plain)
 
-  for row, line in lesson { frame.put(1, 15 + row, line, plain) }
+  for row, line in lesson { frame.put(1, 14 + row, line, plain) }
 }

@@ -270,6 +270,13 @@ test "when time is up, the score stays through a flurry of keys, until R starts 
   expect game.app.job == job.Job.new(:chisel) and not game.app.is_paused
 }
 
+test "the order book teaches waving off and the peen, and none of its lesson is cut off" {
+  var game = Game.new()
+  screen = game.screen()
+  expect screen.contains("W waves the helper off") and screen.contains("peen blows")
+  for line in order_screen.lesson { expect screen.contains(line) }
+}
+
 test "an order is chosen from the book, which then lists its score" {
   var game = Game.new()
   expect line_with(game.screen(), "Hook").starts_with("Hook 2:30 -")
