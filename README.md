@@ -44,9 +44,12 @@ Each percent of fit earns 10 points. Each spare second earns up to 3, in proport
 These hold for every move and every tick of any job.
 - No blow makes or loses metal, or cuts through the bar. Each pattern takes exactly one bar's metal.
 - A blow changes only the section under the hammers and the next ones, by just the units that NOTES.md gives. Nothing else moves metal. On a given spot, a harder blow or more heat never moves less, and black iron doesn't move.
-- Each swing takes its pace from your last three blows alone, and quicker blows never make it slower or softer. When the helper starts a swing or rests depends only on when you struck, and on whether the bar is in the fire.
+- Each swing takes its pace from your last three blows alone, and quicker blows never make it slower or softer. When the helper starts a swing or rests depends only on when you struck and waved, and on whether the bar is in the fire.
 - The sledge moves metal only at the end of a swing that has lasted its whole beat, at least 0.4 seconds, and with that swing's force. None of your moves hurries or alters a swing.
-- You get at most one blow between two of the sledge's. A blow in turn always counts, and one out of turn moves nothing and doesn't set the pace. Only you slide or turn the bar.
+- From when you wave the helper off until you call the helper back, no swing starts. If the same swing is still up when you call, the two waves have changed nothing. Otherwise the helper rests until your next blow. Every job starts with the helper working, and a wave does nothing before the first blow.
+- Alone, you make no faults. For half a second after each blow that you strike alone, Space and the peen change nothing in the job, and no swing is up.
+- No job gets more than eight peen blows. Each one that you're charged for moved as many units as Space would, at least one, and all to where you aimed. It counts toward the pace. A peen key is a blow just when you're alone, have one left and it can move metal, and otherwise it changes nothing in the job.
+- Besides those that you strike alone, you get at most one blow between two of the sledge's. A blow in turn always counts once your hammer is up, and one out of turn moves nothing and doesn't set the pace. Only you slide or turn the bar.
 - Your first blow out of turn in a swing is always a fault, and nothing else is. No swing costs more than one.
 - No job ends, reaches the score screen or sets a best score before your first blow.
 - The bar gets hotter only in the fire. It goes there only when you reheat it, and comes out at full heat after five seconds on the clock.
@@ -55,23 +58,28 @@ These hold for every move and every tick of any job.
 - A key makes at most one move, and neither moves nor time reach a paused job. The job keeps up with the time that it's told, except that after a stall one step takes in no more than 0.1 seconds. The forge doesn't give way to the score until the job has ended.
 
 These are proved of what the game asks to have drawn. That it's put in the right place, and that nothing is drawn over it, is only tested.
-- YOU is lit just when it's your turn and the bar is on the anvil.
+- YOU is lit just when Space would count: the bar is on the anvil, your hammer is up, and it's your turn or you're alone.
+- Every frame of the forge has the number of peen blows left, and "WAVED OFF" if the helper is.
 - The ball goes out evenly over each swing, and comes back evenly over one beat of your pace. Every frame of the forge that has a swing names its weight.
 - "Out of turn!" is there for a whole second of the job's clock after any blow out of turn, unless the game is paused or the job has ended. "It fits!" is there whenever the fit is 100%, warning or not, except in a pause or the fire.
 - The header has the fit, the faults and the heat of the section under the hammers. That's 600°C or less just when the iron is too cold to move.
-- The score screen has the job's own fit and score. On both screens, each picture is made from the right face of the bar and of its pattern.
+- The score screen has the job's own fit and score. On both screens, each picture is made from the right face of the bar and of its pattern, and the score screen also draws both faces of the pattern by itself.
 
 ## What's only tested
 - The rest of what's drawn: the hammers, the labels, the gauges and their marked spots, the outlines, the time left and the other advice. A restless smith plays each order to its end, and at hundreds of moments the screen is checked against the job, and against what happens next.
 - That a spot of any size up to 48 units is drawn at that size, with pale or blue if it doesn't fit. The curves between sections have only a few examples.
 - That the picture's colors keep their meanings with 16, 256 or all colors.
 - That the warning goes when its second is up, and gives way to the pause message.
+- That the advice says why a peen key did nothing, and for just a second of play. That the reason which the job gives is true is proved, and so is that only a pause, the fire, the warning and "It fits!" hide it.
+- That the sledge is put down, and what the line of keys offers.
+- That the pattern on the score screen can be read back whole, whatever the piece.
+- That Q pauses a job whose clock is running, and quits everywhere else.
 - That Esc goes back to the same order, and is offered just while it works.
 - That striking as the ball reaches YOU holds each pace.
 - Which key does what, that the game is told the real time, and that it stands still in a small or frozen terminal.
 - The forces in the table above, and that a new order starts with a new bar.
 - That each finished job reaches the order book. Keeping the better of two scores there is proved.
-- The balance. Simulated smiths play every order, to check that it can be finished and that easing off and reheating pay.
+- The balance. Simulated smiths play every order, to check that it can be finished and that easing off and reheating pay. They don't wave or peen.
 
 One script plays the built program on a pseudo-terminal.
 

@@ -145,6 +145,16 @@ fn draw_advice(edit frame: Frame, job: Job, is_paused: Bool, refusal: Refusal?) 
     Frame.put(text: "It fits! Press Enter before another blow spoils it.") called
   }
 
+  // Only those two, a pause or the fire hide why the peen did nothing.
+  claim if refusal is some(reason)
+      and not is_paused
+      and job.fire_left == 0s
+      and job.order.fit(job.bar.shape) < 100
+      and (job.last_out_of_turn_time is none
+        or (job.last_out_of_turn_time is some(time) and job.clock >= time + 1s)) {
+    Frame.put(text: explanation(reason)) called
+  }
+
   is_warned = not is_paused and job.last_out_of_turn_time is some(time) and job.clock - time < 1s
   if is_warned { frame.put(1, advice_row, warning, alarm) }
   (text, style) = advice(job, is_paused, is_warned, refusal)
