@@ -1,7 +1,7 @@
 // Which screen is shown, and what each key does.
 import extra/term_ui as ui
 import extra/tui { Frame, Key }
-import ./app { App, Screen }
+import ./app { App }
 import ./forge_screen
 import ./job { Move }
 import ./order_screen
