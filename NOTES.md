@@ -1,7 +1,7 @@
 # Notes
 
 ## Open questions about the spec
-None.
+- Should Tab cut short a swing that's still up when the bar has gone to the fire? The ticket has Tab skip at once, but rule 4 has every swing seen for its whole beat. The rule is kept, so the skip waits for that landing, 0.9 seconds at most. Such a swing only hits the bare anvil, so the owner may prefer to exempt it from rule 4.
 
 ## Rules that must always hold
 1. No blow makes or loses metal, and none cuts through the bar.
@@ -16,6 +16,7 @@ None.
 10. No job is scored before I've struck a blow.
 11. From when I wave the helper off until I call the helper back, no swing starts.
 12. No job gets more than eight peen blows, and each one that I'm charged for moved metal, all of it to where I aimed.
+13. Skipping the wait at the fire never gains or loses me anything. It leaves the bar, the clock, the helper and the score as waiting would have.
 
 ## Other rules
 - The clock and the cooling start at the first blow. F, W and Enter do nothing before it.
@@ -27,12 +28,14 @@ None.
 - If the helper is called back while that swing is still up, all goes on as if there had been no wave. Otherwise the helper rests until the next blow, however short the wave was. Blows struck alone count toward the pace, the peen's too.
 - After any blow alone, the hammer takes 0.5 seconds of the job's clock to come up, even if the helper is called back. Until then Space and the peen do nothing at all: there's no fault, and no advice about it.
 - The peen takes as many units as Space would. A puts them all in the next section toward the tongs, D in the next toward the tip, and S in the same section's other measure. Its blows cost no points.
-- A peen key is no blow, and no fault, if the smith isn't alone, none are left, the bar is in the fire, the spot is black or down to 2 units, or there's no section on that side. If the key was pressed outside the fire and a pause, the advice gives the first of those reasons for a second of play, even before the first blow, when the clock is still. The fire, a pause, "Out of turn!" and "It fits!" hide it.
+- A peen key is no blow, and no fault, if the smith isn't alone, none are left, the bar is in the fire, the spot is black or down to 2 units, or there's no section on that side. If the key was pressed outside the fire and a pause, the advice gives the first of those reasons for a second of play, even before the first blow, when the clock is still. The fire, a pause, "Out of turn!" and "It fits!" hide it, and a skip ends it.
 - In a job that has had its first blow and isn't paused, Q pauses, on a frozen terminal too. Everywhere else, and on a terminal that's too small, it quits. Every pause says "Paused. Press P to go on, or Q to quit."
 - The forge always shows how many peen blows are left, and "WAVED OFF" from the wave until the call back. The sledge lies beside the anvil while the smith is alone, except that no hammer is drawn while the bar is in the fire. The line of keys offers W, the peen while the smith is alone, and Q only along with Esc.
-- "Out of turn!" stays for one second of the job's clock after the latest blow out of turn. The pause message takes its place during a pause. It hides all other advice but "It fits!", which is shown beside it. "It fits!" never shows while the bar is in the fire.
+- "Out of turn!" stays for one second of the job's clock after the latest blow out of turn, not counting time that Tab skips. The pause message takes its place during a pause. It hides all other advice but "It fits!", which is shown beside it. "It fits!" never shows while the bar is in the fire.
 - The bar can be slid and turned at any time, even in the fire. The sledge hits whatever is under it when it lands.
 - A swing that's under way when the bar goes to the fire lands on the bare anvil. Space does nothing then, and isn't a fault.
+- In the fire, Tab skips to when the bar comes out, or to the deadline if that's sooner. It does nothing in a pause, on the anvil or on the other screens. The line of keys offers it in place of F just while the bar is in the fire.
+- If a swing is up when Tab is pressed in the fire, play goes on until it has landed, and then the rest is skipped with no second press. Keys work as usual meanwhile, and a pause only puts the skip off.
 - Unless it's the peen's, a third of what a blow moves, rounded down, bulges sideways. The neighbors share the rest, with an odd unit going toward the tip, and an end section gives it all to its one neighbor.
 - No section gets thinner or narrower than 2 units. There's no upper limit, but a tall heap is drawn cut off.
 - What a blow moves falls evenly from its full force at 1200°C to nothing at 600°C, and is rounded up to a whole unit. The header gives the heat of the section under the hammers, rounded up to 10°C.
@@ -44,5 +47,6 @@ None.
 - The game stands still while the terminal is too small, or has yet to take the last frame. So it runs slowly on a link that can't carry about 40 KB a second. Keys still work on a frozen terminal, but only Q on a small one.
 - The forge's upper picture is labeled "Striking the thickness" or "Striking the width", and the lower one "Turn for the width" or "Turn for the thickness". The section under the hammers is in reverse video in the upper row of numbers, and underlined in the lower. A label is drawn over any heap that reaches it.
 - A spot that's more than 2 off the pattern is always drawn with some pale or blue, which may overstate the miss by up to a row.
+- The hammers and sparks leave no black where the metal is. They're drawn on the picture's own color. In a cell that the metal only partly fills, a handle goes behind the metal and fills the rest, and a spark isn't drawn. A swing's weight is a label, and keeps its dark ground.
 - The score screen draws the whole pattern by itself beside the piece, from the side and from above. It's as tall as in the other pictures, and three quarters as long.
 - Best scores last until the program ends. Nothing is saved.
