@@ -16,7 +16,8 @@ pub type App {
   pub readonly is_paused: Bool = false,
   pub readonly best_scores: Map<Order, Int> = Map(),
   is_choosing: Bool = true,
-  played_to: Duration = 0s,  // the real time that the job has been brought up to
+  played_to: Duration = 0s,      // the real time that the job has been brought up to
+  is_skip_wanted: Bool = false,  // whether the rest of this wait at the fire is to be skipped
 
   // This is timed here and not by the job's clock, which stands still until the first blow.
   last_refusal: Refusal? = none,
@@ -63,6 +64,7 @@ pub fn App.is_clock_running(self) -> Bool {
 pub fn App.start(edit self) {
   @job = Job.new(@job.order)
   @is_choosing = false
+  @is_skip_wanted = false
   @last_refusal = none
 }
 
@@ -118,6 +120,22 @@ pub fn App.catch_up(edit self, now: Duration) {
     }
   }
 
+  @keep_best_score()
+}
+
+// Skips the rest of the wait at the fire, as soon as no swing is up.
+pub fn App.ask_to_skip_fire(edit self) {
+  if not @is_clock_running() or not @job.is_in_fire() { return }
+  @is_skip_wanted = true
+  @skip_fire_if_due()
+}
+
+// Every swing has to be seen for its whole beat, so a skip waits for one that's up to land.
+pub fn App.skip_fire_if_due(edit self) {
+  if not @is_skip_wanted or @is_paused or @job.helper.swing() is not none { return }
+  @is_skip_wanted = false
+  @job.wait_out_fire()
+  @last_refusal = none  // Its second would have run out in the fire.
   @keep_best_score()
 }
 

@@ -347,6 +347,41 @@ pub fn Job.advance(edit self) {
   }
 }
 
+// The job as it will be after this many ticks, if no key is touched.
+pub spec fn Job.after_waiting(self, ticks: Int) -> Job {
+  if ticks <= 0 { return self }
+  var job = @after_waiting(ticks - 1)
+  job.advance()
+  job
+}
+
+// How long it is until the bar is out of the fire, or the job ends.
+pub spec fn Job.wait_left(self) -> Duration {
+  if @is_running() { min(@fire_left, @order.time_allowed - @clock) } else { 0s }
+}
+
+// The rest of the bar's time in the fire goes by.
+pub fn Job.wait_out_fire(edit self) {
+  spec before = old self
+  claim self == before.after_waiting(before.fire_left / tick)
+
+  // It costs just the time that was left, and the bar comes out as hot as the fire.
+  claim @clock == before.clock + before.wait_left()
+  claim if @is_running() and not before.is_on_anvil() {
+    @is_on_anvil() and @bar.heat.all(heat => heat == bar.fire_heat)
+  }
+
+  claim if before.is_on_anvil() { self == before }
+
+  // It's never a blow or a fault, and the bar lies as it was left.
+  claim @bar.shape == before.bar.shape and @at == before.at and @face == before.face
+  claim @helper.blows == before.helper.blows and @peens_left == before.peens_left
+  claim @faults == before.faults and @last_out_of_turn_time == before.last_out_of_turn_time
+
+  ticks = @fire_left / tick
+  for _ in 0..ticks { @advance() }
+}
+
 fn Job.land_sledge(edit self, pace: Pace) {
   if @is_in_fire() { return @record(:bare_anvil) }
   moved = @bar.strike(@at, @face, pace.force)
