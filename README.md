@@ -15,6 +15,7 @@ It needs a terminal of at least 80 by 24, and looks best in full color. With no 
 | W | Wave the helper off, or back |
 | A, D, S | Peen toward the tongs, toward the tip or sideways, while you're alone |
 | F | Reheat, which takes five seconds |
+| Tab | Skip the rest of the wait at the fire |
 | Enter | Hand the piece in, once you've struck it |
 | Esc | Go back to the order book, until your first blow |
 | P | Pause, or go on |
@@ -31,6 +32,8 @@ The ball on the track shows whose beat it is. Strike as it reaches YOU to hold t
 | more than 1.5 seconds | light | 4 |
 
 Your own hammer moves 2. Every blow moves less as the iron cools, and nothing at 600°C.
+
+A reheat always costs five seconds on the clock, but you needn't watch them. Tab leaves the job as waiting would have, and if the deadline comes first, the job ends there. If the sledge is still up, you see it land before the rest is skipped.
 
 Finish alone. Once you've waved the helper off, no new swing starts, though one that's up lands as usual. After that you're alone, and there are no turns or faults. But after each blow your hammer takes half a second to come up, and YOU is lit when it has.
 

@@ -22,8 +22,11 @@ pub type App {
   // This is timed here and not by the job's clock, which stands still until the first blow.
   last_refusal: Refusal? = none,
   refusal_left: Duration = 0s,
+
+  // Time that's skipped doesn't count toward the second for which "Out of turn!" is shown.
+  pub readonly skipped_since_warning: Duration = 0s,
 }
-  claim @played_to >= 0s
+  claim @played_to >= 0s and @skipped_since_warning >= 0s
 
 pub fn App.new() -> App { App { job: Job.new(:chisel) } }
 
@@ -66,6 +69,7 @@ pub fn App.start(edit self) {
   @is_choosing = false
   @is_skip_wanted = false
   @last_refusal = none
+  @skipped_since_warning = 0s
 }
 
 // Why a peen key did nothing, if one has in the last second of play.
@@ -89,6 +93,7 @@ pub fn App.make_move(edit self, move: Move) {
   }
 
   @job.make_move(move)
+  if @job.last_out_of_turn_time == @job.clock { @skipped_since_warning = 0s }
   @keep_best_score()
 }
 
@@ -134,7 +139,9 @@ pub fn App.ask_to_skip_fire(edit self) {
 pub fn App.skip_fire_if_due(edit self) {
   if not @is_skip_wanted or @is_paused or @job.helper.swing() is not none { return }
   @is_skip_wanted = false
+  from = @job.clock
   @job.wait_out_fire()
+  @skipped_since_warning += @job.clock - from
   @last_refusal = none  // Its second would have run out in the fire.
   @keep_best_score()
 }

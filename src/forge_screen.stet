@@ -25,11 +25,18 @@ const flames = [
   " ▴▲ ▴▲ ▴▲▴ ▲▴ ▴ ▲▴▲ ▴▲▴▲ ▴ ▴▲ ▲▴▲ ▴ ▲▴ ▲",
 ]
 
-// `refusal` is why a peen key has just done nothing.
-pub fn draw(edit frame: Frame, job: Job, is_paused: Bool, refusal: Refusal? = none) {
+// `refusal` is why a peen key has just done nothing. `skipped` is how much of the job's clock has
+// been skipped since the latest blow out of turn.
+pub fn draw(
+  edit frame: Frame,
+  job: Job,
+  is_paused: Bool,
+  refusal: Refusal? = none,
+  skipped: Duration = 0s,
+) {
   // The header, the beat and the advice are in every frame, even in the fire or a pause.
   claim draw_header(job: job) called and hammers.draw_beat(job: job) called
-  claim draw_advice(job: job, is_paused: is_paused, refusal: refusal) called
+  claim draw_advice(job: job, is_paused: is_paused, refusal: refusal, skipped: skipped) called
   claim Frame.put(text: "Peen blows {job.peens_left}") called
 
   // The picture under the hammers is of the face that they'll hit, and the lower one of the other.
@@ -66,7 +73,7 @@ pub fn draw(edit frame: Frame, job: Job, is_paused: Bool, refusal: Refusal? = no
 
   hammers.draw_beat(edit frame, job, beat_row)
   frame.put(1, beat_row, "Peen blows {job.peens_left}", plain)
-  draw_advice(edit frame, job, is_paused, refusal)
+  draw_advice(edit frame, job, is_paused, refusal, skipped)
 }
 
 table measure(face: Face) -> Str {
@@ -131,9 +138,11 @@ fn draw_tongs(edit frame: Frame, left: Int) {
   frame.put(left - 12, bar_floor, "━━━━━━━━┻━━━", faint)
 }
 
-fn draw_advice(edit frame: Frame, job: Job, is_paused: Bool, refusal: Refusal?) {
-  // Only a pause hides the warning in the second after a blow out of turn.
-  claim if not is_paused and job.last_out_of_turn_time is some(time) and job.clock < time + 1s {
+fn draw_advice(edit frame: Frame, job: Job, is_paused: Bool, refusal: Refusal?, skipped: Duration) {
+  // Only a pause hides the warning in the second of play after a blow out of turn.
+  claim if not is_paused
+      and job.last_out_of_turn_time is some(time)
+      and job.clock < time + skipped + 1s {
     Frame.put(text: "Out of turn!") called
   }
 
@@ -151,11 +160,12 @@ fn draw_advice(edit frame: Frame, job: Job, is_paused: Bool, refusal: Refusal?) 
       and job.fire_left == 0s
       and job.order.fit(job.bar.shape) < 100
       and (job.last_out_of_turn_time is none
-        or (job.last_out_of_turn_time is some(time) and job.clock >= time + 1s)) {
+        or (job.last_out_of_turn_time is some(time) and job.clock >= time + skipped + 1s)) {
     Frame.put(text: explanation(reason)) called
   }
 
-  is_warned = not is_paused and job.last_out_of_turn_time is some(time) and job.clock - time < 1s
+  is_warned =
+    not is_paused and job.last_out_of_turn_time is some(time) and job.clock - time - skipped < 1s
   if is_warned { frame.put(1, advice_row, warning, alarm) }
   (text, style) = advice(job, is_paused, is_warned, refusal)
   frame.put(if is_warned { warning.size + 2 } else { 1 }, advice_row, text, style)

@@ -95,3 +95,11 @@ test "Q pauses the game behind a frozen terminal" {
   Stdin.after(3s, "q")
   expect played_through_freeze(from: 100ms, length: 5s, after: 1s).is_paused
 }
+
+test "Tab skips the fire behind a frozen terminal, unless a swing has yet to be seen" {
+  (from, is_swinging) = each((100ms, true), (1300ms, false))
+  Stdin.after(3s, "f\t")
+  job = played_through_freeze(from, length: 5s, after: 100ms).job
+  expect job.is_in_fire() == is_swinging and (job.helper.swing() is not none) == is_swinging
+  expect (job.clock < 5s) == is_swinging
+}

@@ -71,7 +71,12 @@ fn keep_time(edit app: App, is_seen: Bool) {
   // The game stands still while it can't be seen.
   claim if is_seen { App.catch_up returned _ } else { app.job == old app.job }
 
-  if is_seen { app.catch_up(ui.elapsed()) } else { app.skip_to(ui.elapsed()) }
+  if is_seen {
+    app.catch_up(ui.elapsed())
+    app.skip_fire_if_due()
+  } else {
+    app.skip_to(ui.elapsed())
+  }
 }
 
 fn without_case(key: Key) -> Key {
@@ -102,6 +107,7 @@ fn press(edit app: App, key: Key, is_seen: Bool) {
 
     (:forge, :char('p')) => app.toggle_pause()
     (:forge, :escape) => if app.can_go_back() { app.choose(0) }
+    (:forge, :tab) => app.ask_to_skip_fire()
     (:forge, _) => if move_for(key) is some(move) { app.make_move(move) }
 
     // The forge's keys do nothing here, since time may run out in the middle of a flurry.
@@ -119,7 +125,13 @@ fn draw(edit frame: Frame, app: App) {
   darken(edit stage)
   match app.screen() {
     :orders => order_screen.draw(edit stage, app)
-    :forge => forge_screen.draw(edit stage, app.job, app.is_paused, app.refusal())
+    :forge => forge_screen.draw(
+      edit stage,
+      app.job,
+      app.is_paused,
+      app.refusal(),
+      app.skipped_since_warning,
+    )
     :score => score_screen.draw(edit stage, app.job)
   }
 

@@ -505,6 +505,107 @@ test "one Q quits from the order book, before the first blow, in any pause and f
   expect game.session.has_quit()
 }
 
+// The chisel has had one blow, and goes into the fire at 10 seconds.
+fn in_the_fire() -> Game {
+  var game = at_the_anvil()
+  _ = game.play([(0s, " "), (10s, "f")])
+  game
+}
+
+test "Tab skips the rest of the wait at the fire, and play goes on at its usual speed" {
+  var game = in_the_fire()
+  screen = game.play([(11s, "\t")])
+  expect screen.contains("Time 1:15") and screen.contains("Heat 1200°C")
+  job = game.app.job
+  expect job.clock == 15s and not job.is_in_fire() and job.helper.stance is :resting
+  expect job.bar.shape.thickness[4..=6] == [20, 3, 22]
+  expect ui.highlighted_text(game.frame()).contains("YOU")
+  _ = game.wait(1s)
+  expect game.app.job.clock == 16s
+}
+
+test "after Tab the bar lies as it was left, and can be struck at once" {
+  var game = in_the_fire()
+  _ = game.play([(10500ms, "{left}{left}{up}"), (14500ms, "\t ")])
+  expect game.app.job.helper.blows == [0s, 15s]
+  expect game.app.job.bar.shape.width[6..=8] == [17, 14, 17]
+}
+
+test "Tab does nothing in a pause, and holding it skips one wait" {
+  var game = in_the_fire()
+  paused = game.play([(11s, "p")])
+  expect game.press("\t") == paused
+  expect game.press("px").contains("In the fire for 4s") and game.app.job.fire_left == 4s
+  expect game.press("\t".repeat(5)).contains("Faults 0") and game.app.job.clock == 15s
+  _ = game.press("f")
+  expect game.wait(1s).contains("In the fire for 4s")
+}
+
+test "Tab does nothing in the order book, before the first blow, on the anvil or at the score" {
+  var game = Game.new()
+  _ = game.screen()
+  screen = game.press(each("", "\r", "\r ", "\r \r", "\r f\r"))
+  before = game.app
+  expect game.press("\t") == screen and game.app == before
+}
+
+test "Tab leaves the helper waved off, and the peen's blows as they were" {
+  var game = waved_off()
+  screen = game.play([(1s, "d"), (2s, "f"), (2500ms, "\t")])
+  expect screen.contains("WAVED OFF") and screen.contains("Peen blows 7")
+  expect game.app.job.clock == 7s
+  _ = game.press("d")
+  expect game.app.job.bar.shape.thickness[4..=6] == [18, 6, 23]
+}
+
+test "the seconds that Tab skips ease the pace" {
+  var game = waved_off()
+  game.strike_at([1s, 1500ms, 2s])
+  expect game.app.job.helper.pace() is :quick
+  expect game.play([(2600ms, "wf"), (2700ms, "\t ")]).contains("SLEDGE: light")
+  expect game.app.job.helper.blows.last() == 7600ms
+  _ = game.wait_until(8500ms)
+  job = game.app.job
+  expect job.last_impact is some(:sledge(:slow, _)) and job.last_impact_time == 8500ms
+}
+
+test "if Tab reaches the deadline, the job is scored there, and sets the best score" {
+  var game = at_the_anvil()
+  screen = game.play([(0s, "hhhh "), (87s, "f"), (88s, "\t")])
+  expect screen.contains("Chisel: time is up") and game.app.job.clock == 90s
+  expect line_with(screen, "Fit") == "Fit 8% 80" and line_with(screen, "0s") == "0s to spare 0"
+  expect line_with(screen, "Score") == "Score 80" and game.app.best_scores.get(:chisel) == 80
+  expect line_with(game.press("n"), "Chisel").starts_with("Chisel 1:30 80")
+}
+
+test "Tab lets a swing that's up be seen to its end, and then skips" {
+  var game = at_the_anvil()
+  _ = game.press(" f\t")
+  expect game.wait(800ms).contains("SLEDGE: light") and game.app.job.clock == 800ms
+  expect game.wait(100ms).contains("Time 1:25") and game.app.job.clock == 5s
+}
+
+test "Tab takes none of the warning's second, and adds nothing to the next one's" {
+  var game = at_the_anvil()
+  _ = game.play([(0s, " "), (800ms, " f")])
+  _ = game.press(each("", "\t"))
+  _ = game.wait(100ms)
+  expect game.press("\t").contains("Out of turn!") and game.app.job.clock == 5800ms
+  expect game.press("f\t").contains("Out of turn!") and game.app.job.clock == 10800ms
+  expect game.wait_until(11690ms).contains("Out of turn!")
+  expect not game.wait_until(11700ms).contains("Out of turn!")
+
+  game.strike_at([12s, 12s])
+  expect game.wait_until(12990ms).contains("Out of turn!")
+  expect not game.wait_until(13s).contains("Out of turn!")
+}
+
+test "after Tab the advice doesn't still say that the iron is too black to peen" {
+  var game = waved_off()
+  expect game.press_in_vain(30s, "d").contains("The peen can't move black iron")
+  expect game.press("f\t").contains("You're working alone")
+}
+
 type Step =
   | slide_left
   | slide_right
@@ -512,6 +613,7 @@ type Step =
   | strike
   | peen
   | reheat
+  | skip
   | wave
   | enter
   | back
@@ -527,6 +629,7 @@ table keys_for(step: Step) -> Str {
   :strike      => " "
   :peen        => "d"
   :reheat      => "f"
+  :skip        => "\t"
   :wave        => "w"
   :enter       => "\r"
   :back        => "\x1b"
