@@ -29,16 +29,17 @@ table move_for(key: Key) -> Move? {
 }
 
 // Each of these has to fit in 79 columns.
-fn key_help(app: App) -> Str {
+fn key_help(app: App) -> Text {
+  fire = if app.job.is_in_fire() { "Tab skip" } else { "F reheat" }
   match app.screen() {
     :orders => "↑↓ choose  Enter take the order  Q quit"
     :forge if app.can_go_back() =>
       "←→ slide  ↑↓ turn  Space strike  F reheat  W wave  Esc back  P pause  Q quit"
     :forge if app.job.helper.is_smith_alone() =>
-      "←→↑↓ move  Space strike  A S D peen  F reheat  W recall  Enter hand in  P pause"
+      "←→↑↓ move  Space strike  A S D peen  {fire}  W recall  Enter hand in  P pause"
     :forge if app.job.helper.is_waved_off =>
-      "←→ slide  ↑↓ turn  Space strike  F reheat  W recall  Enter hand in  P pause"
-    :forge => "←→ slide  ↑↓ turn  Space strike  F reheat  W wave off  Enter hand in  P pause"
+      "←→ slide  ↑↓ turn  Space strike  {fire}  W recall  Enter hand in  P pause"
+    :forge => "←→ slide  ↑↓ turn  Space strike  {fire}  W wave off  Enter hand in  P pause"
     :score => "R forge it again  N next order  Q quit"
   }
 }

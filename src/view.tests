@@ -465,6 +465,13 @@ test "the line of keys offers the peen just while the smith is alone" {
   expect not game.press("w").contains("A S D peen")
 }
 
+test "in the fire, the line of keys has Tab in place of F, whatever the helper is doing" {
+  var game = at_the_anvil()
+  _ = game.press(each(" ", " w"))
+  usual = line_with(game.wait(each(0s, 1s)), "←→")
+  expect line_with(game.press("f"), "←→") == usual.replace("F reheat", "Tab skip")
+}
+
 const pause_message = "Paused. Press P to go on, or Q to quit."
 
 test "Q pauses a job whose clock is running, and a second Q quits" {
@@ -526,7 +533,10 @@ test "Tab skips the rest of the wait at the fire, and play goes on at its usual 
 
 test "after Tab the bar lies as it was left, and can be struck at once" {
   var game = in_the_fire()
-  _ = game.play([(10500ms, "{left}{left}{up}"), (14500ms, "\t ")])
+  waiting = game.play([(10500ms, "{left}{left}{up}")])
+  expect waiting.contains("Tab skip") and not waiting.contains("F reheat")
+  struck = game.play([(14500ms, "\t ")])
+  expect struck.contains("F reheat") and not struck.contains("Tab")
   expect game.app.job.helper.blows == [0s, 15s]
   expect game.app.job.bar.shape.width[6..=8] == [17, 14, 17]
 }
@@ -647,6 +657,7 @@ test "whatever is pressed, the screen shows the keys that work on it" (steps: [S
     screen = if step is :wait { game.wait(400ms) } else { game.press(keys_for(step)) }
     expect screen.contains(key_help(game.app))
     expect key_help(game.app).char_count() < stage_columns
+    expect screen.contains("Tab") == (game.app.screen() is :forge and game.app.job.is_in_fire())
     expect game.app.screen() is :forge or not game.app.is_paused
   }
 }

@@ -40,6 +40,13 @@ fn main() {
   wait_for(terminal, edit screen, "A S D peen")
   terminal.add("d".bytes)
   wait_for(terminal, edit screen, "Peen blows 7")
+
+  // The peen only counts if Tab has brought the bar out.
+  terminal.add("f".bytes)
+  wait_for(terminal, edit screen, "Tab skip")
+  terminal.add("\td".bytes)
+  wait_for(terminal, edit screen, "Peen blows 6")
+
   terminal.add("q".bytes)
   wait_for(terminal, edit screen, "Paused. Press P to go on, or Q to quit.")
   terminal.add("p\r".bytes)
