@@ -4,7 +4,7 @@ import ./bar { Face, Heat, black_heat, degree }
 import ./hammers
 import ./job { Job, Refusal }
 import ./palette { alarm, faint, ink, plain, strong }
-import ./picture { Picture, section_columns }
+import ./picture { Backdrop, Picture, section_columns }
 
 // The first column of the section that's under the hammers.
 const middle = 38
@@ -64,7 +64,8 @@ pub fn draw(
 
   if not job.is_in_fire() {
     standing = min(upper.metal[job.at].ceil_div(8), bar_rows)
-    hammers.draw(edit frame, job, middle, bar_floor - standing)
+    backdrop = Backdrop { picture: upper, left, floor: bar_floor, rows: bar_rows }
+    hammers.draw(edit frame, backdrop, job, middle, bar_floor - standing)
   }
 
   // A wide heap or a spark can reach the labels, so they go on top.

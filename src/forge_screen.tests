@@ -314,6 +314,66 @@ test "a heap that's too tall to draw is still counted, and no blow on it covers 
     rows = screen.lines()
     expect rows[0].words().count() == 9 and rows[0].contains("°C")
     expect rows[anvil_row].trim().ends_with("{job.bar.shape.thickness[9] - 35}")
+    _ = expect_whole_bar(job)
     job.advance()
   }
+}
+
+fn cells_of(frame: Frame) -> List<List<(Char, Style)>> {
+  frame.runs()
+    .map(runs => runs.flat_map(run => run.text.char_list().map(glyph => (glyph, run.style))))
+}
+
+// Compares each cell that has metal with the picture by itself, and returns the glyphs that have
+// been drawn over such cells. Labels, and the solid part of a hammer's head, hide what's behind
+// them.
+fn expect_whole_bar(job: Job) -> Set<Char> {
+  var alone = Frame.new((80, 24)), over = Set<Char>()
+  picture_of(job, job.face).draw_from_side(edit alone, middle - 4 * job.at, bar_floor, bar_rows)
+  metals = job.bar.heat.map(heat => palette.glow(heat)) + [palette.surplus]
+  shown = cells_of(drawn(job))
+  for row, cells in cells_of(alone) {
+    for column, (bare_glyph, bare) in cells {
+      (glyph, style) = shown[row][column]
+      if not metals.has(bare.color) or (glyph, style) == (bare_glyph, bare) { continue }
+      if glyph is '█' | 'a'..='z' { continue }
+
+      over.add(glyph)
+      if glyph == bare_glyph {
+        expect style.color == bare.color and style.background != palette.dark
+      } else {
+        expect metals.has(style.background)
+        expect style.background == bare.color or style.background == bare.background
+
+        // Nor does a handle or a spark make the metal look taller.
+        expect metals.has(bare.background) or glyph is '▟' | '▙'
+      }
+    }
+  }
+
+  over
+}
+
+test "a hammer that's down in a hollow has its handle over the metal, with no slot or hole" {
+  var job = Job.new(:chisel)
+  for (move, until) in [(Move.strike, 200ms), (Move.wave, 1s), (Move.peen(:toward_tip), 1060ms)] {
+    job.make_move(move)
+    while job.clock < until { job.advance() }
+  }
+
+  expect job.bar.shape.thickness[3..=5] == [16, 18, 8]
+  expect expect_whole_bar(job).has_all(Set.of(['━', '*']))
+
+  // The last two cells before the head slope down into the hollow.
+  cells = cells_of(drawn(job))[bar_floor - 1]
+  expect cells[middle - 8..middle + 3].map(cell => cell.0) == "█━━━━━━▇▃██".char_list()
+  for (_, style) in cells[middle - 8..middle - 1] {
+    expect style.background == palette.glow(bar.fire_heat)
+  }
+}
+
+test "no handle or spark leaves black where the metal is" {
+  var over = Set<Char>()
+  for job in moments_of(each(Order.all)) { over.add_all(expect_whole_bar(job)) }
+  expect over.has_all(Set.of("━▀*·".char_list()))
 }

@@ -3,6 +3,7 @@ import extra/tui { Frame, Style }
 import ./helper { Helper, Swing, fall_time }
 import ./job { Impact, Job }
 import ./palette { alarm, faint, good, ink, plain, strong }
+import ./picture { Backdrop }
 import ./tempo { Pace, pace_of }
 
 // How long a hammer stays on the bar, and how long its sparks fly.
@@ -25,28 +26,29 @@ table warning_style(pace: Pace) -> Style {
 }
 
 // Blows land in the four columns from `column`, and a hammer that's on the bar is in `row`.
-pub fn draw(edit frame: Frame, job: Job, column: Int, row: Int) {
+pub fn draw(edit frame: Frame, backdrop: Backdrop, job: Job, column: Int, row: Int) {
   age = job.clock - job.last_impact_time
   contact = if age < contact_time { job.last_impact } else { none }
   if age < spark_time and job.last_impact is some(impact) {
-    draw_sparks(edit frame, impact, age, column, row)
+    draw_sparks(edit frame, backdrop, impact, age, column, row)
   }
 
   if contact is some(:sledge(_, _)) and job.helper.swing() is none {
-    draw_sledge(edit frame, column, row, steel)
+    draw_sledge(edit frame, backdrop, column, row, steel)
   } else if job.helper.swing() is some(swing) {
-    draw_swing(edit frame, swing, column, row)
+    draw_swing(edit frame, backdrop, swing, column, row)
   } else if job.helper.is_waved_off {
-    draw_sledge(edit frame, column + 16, floor_row, idle_steel)
+    draw_sledge(edit frame, backdrop, column + 16, floor_row, idle_steel)
   } else {
-    draw_sledge(edit frame, column + 12, highest_row + 2, idle_steel)
+    draw_sledge(edit frame, backdrop, column + 12, highest_row + 2, idle_steel)
   }
 
   if contact is some(:hand(_)) {
-    draw_hand_hammer(edit frame, column + 1, row, steel)
+    draw_hand_hammer(edit frame, backdrop, column + 1, row, steel)
   } else {
     draw_hand_hammer(
       edit frame,
+      backdrop,
       column - 8,
       highest_row + 2,
       if job.can_strike() { steel } else { idle_steel },
@@ -55,7 +57,7 @@ pub fn draw(edit frame: Frame, job: Job, column: Int, row: Int) {
 }
 
 // The sledge comes over from the helper's side, hangs above the spot, and falls.
-fn draw_swing(edit frame: Frame, swing: Swing, column: Int, bar_row: Int) {
+fn draw_swing(edit frame: Frame, backdrop: Backdrop, swing: Swing, column: Int, bar_row: Int) {
   left = swing.time_left()
   (aside, row) = if left <= fall_time {
     (0, bar_row - ((bar_row - highest_row) * left.ms()).ceil_div(fall_time.ms()))
@@ -65,23 +67,45 @@ fn draw_swing(edit frame: Frame, swing: Swing, column: Int, bar_row: Int) {
     (12 * to_go / lift_time, highest_row + 2 * to_go / lift_time)
   }
 
-  draw_sledge(edit frame, column + aside, row, steel)
+  draw_sledge(edit frame, backdrop, column + aside, row, steel)
   frame.put(column + aside + 6, row - 1, swing.pace.weight, warning_style(swing.pace))
 }
 
-fn draw_sledge(edit frame: Frame, column: Int, row: Int, head: Style) {
-  frame.put(column, row - 1, "▟██▙", head)
+fn draw_sledge(edit frame: Frame, backdrop: Backdrop, column: Int, row: Int, head: Style) {
+  backdrop.put_over(edit frame, column, row - 1, "▟██▙", head)
   frame.put(column, row, "████", head)
-  frame.put(column + 4, row, "▀".repeat(18), wood)
+  for offset in 0..18 {
+    draw_handle_cell(edit frame, backdrop, column + 4 + offset, row, "▀")
+  }
 }
 
-fn draw_hand_hammer(edit frame: Frame, column: Int, row: Int, head: Style) {
-  frame.put(column - 8, row, "━".repeat(8), wood)
+fn draw_hand_hammer(edit frame: Frame, backdrop: Backdrop, column: Int, row: Int, head: Style) {
+  for offset in 0..8 {
+    draw_handle_cell(edit frame, backdrop, column - 8 + offset, row, "━")
+  }
+
   frame.put(column, row, "██", head)
 }
 
+// A cell has only two colors, so at the metal's surface a handle fills all that the metal doesn't.
+fn draw_handle_cell(edit frame: Frame, backdrop: Backdrop, column: Int, row: Int, glyph: Str) {
+  if backdrop.surface_at(column, row) is some(metal) {
+    style = Style { color: backdrop.color_at(column, row), background: wood.color }
+    frame.put(column, row, metal, style)
+  } else {
+    backdrop.put_over(edit frame, column, row, glyph, wood)
+  }
+}
+
 // The more metal a blow moves, the more sparks it throws.
-fn draw_sparks(edit frame: Frame, impact: Impact, age: Duration, column: Int, row: Int) {
+fn draw_sparks(
+  edit frame: Frame,
+  backdrop: Backdrop,
+  impact: Impact,
+  age: Duration,
+  column: Int,
+  row: Int,
+) {
   moved = match impact {
     :hand(units) | :sledge(_, units) => units
     :bare_anvil | :out_of_turn => 0
@@ -92,12 +116,12 @@ fn draw_sparks(edit frame: Frame, impact: Impact, age: Duration, column: Int, ro
   for spark in 0..moved {
     reach = step * (1 + spark / 2 % 3) + spark / 2
     height = min(step * (1 + spark % 3) / 3, row - 1)
-    frame.put(
-      if spark % 2 == 0 { column + 3 + reach } else { column - reach },
-      row - height,
-      glyph,
-      style,
-    )
+    spark_column = if spark % 2 == 0 { column + 3 + reach } else { column - reach }
+
+    // A cell at the metal's surface has no third color for a spark.
+    if backdrop.surface_at(spark_column, row - height) is none {
+      backdrop.put_over(edit frame, spark_column, row - height, glyph, style)
+    }
   }
 }
 

@@ -1,9 +1,20 @@
+import ./bar { section_count, stock }
+import ./picture { Picture }
+
 const column = 38
 const bar_row = 7
 
+// It has no rows, so nothing is behind the hammers. The forge's tests draw them over a bar.
+const no_bar = Backdrop {
+  picture: Picture(:chisel, stock, :flat, [palette.cold_iron; section_count]),
+  left: 0,
+  floor: bar_row,
+  rows: 0,
+}
+
 fn drawn(job: Job) -> List<Text> {
   var frame = Frame.new((80, 12))
-  draw(edit frame, job, column, bar_row)
+  draw(edit frame, no_bar, job, column, bar_row)
   draw_beat(edit frame, job, 10)
   frame.text().lines().map(line => "{line}")
 }
@@ -55,7 +66,7 @@ test "sparks fly just when metal moved, and stay between the header and the bar"
   for row in highest_row..=8 {
     for ms in 0..spark_time.ms() by 10 {
       var frame = Frame.new((80, 12))
-      draw_sparks(edit frame, impact, Duration.from_ms(ms), column, row)
+      draw_sparks(edit frame, no_bar, impact, Duration.from_ms(ms), column, row)
       screen = frame.text()
       sparks = screen.lines().map(line => line.count("*") + line.count("·"))
       expect min(moved, 1) <= sparks.sum() <= moved

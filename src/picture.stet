@@ -49,6 +49,45 @@ pub fn Picture.draw_from_side(self, edit frame: Frame, left: Int, floor: Int, ro
   }
 }
 
+// A picture from the side, and where it has been drawn, so that things can be put over it without
+// blacking out the metal.
+pub data Backdrop { picture: Picture, left: Int, floor: Int, rows: Int }
+
+fn Backdrop.stack_at(self, column: Int, row: Int) -> Stack? {
+  columns = section_count * @picture.columns_per_section
+  is_inside = 0 <= column - @left < columns and 0 <= @floor - row < @rows
+  if is_inside { @picture.stack_at(column - @left) } else { none }
+}
+
+// If the metal fills only part of this cell, returns the glyph for that part.
+pub fn Backdrop.surface_at(self, column: Int, row: Int) -> Str? {
+  stack = try @stack_at(column, row)
+  depth = stack.metal - 8 * (@floor - row)
+  if 0 < depth < 8 { eighths[depth] } else { none }
+}
+
+// The one color that best stands for this cell. If it has any metal, that's the metal's.
+pub fn Backdrop.color_at(self, column: Int, row: Int) -> Color {
+  stack = @stack_at(column, row) else return dark
+  match stack.cell(@floor - row) {
+    none => dark
+    some(:solid(_, style)) => style.background
+    some(:split(depth, inner, outer)) => if depth >= 4 or @surface_at(column, row) is not none {
+      inner
+    } else {
+      outer
+    }
+  }
+}
+
+// Writes the text on the picture's own colors, in place of the style's background.
+pub fn Backdrop.put_over(self, edit frame: Frame, left: Int, row: Int, text: Str, style: Style) {
+  for offset, glyph in text.char_list() {
+    column = left + offset
+    frame.put(column, row, "{glyph}", Style { ..style, background: @color_at(column, row) })
+  }
+}
+
 // Draws it in the six rows from `top`, with half on each side of their middle.
 pub fn Picture.draw_from_above(self, edit frame: Frame, left: Int, top: Int) {
   for column in 0..section_count * @columns_per_section {
