@@ -26,7 +26,8 @@ pub type App {
   // Time that's skipped doesn't count toward the second for which "Out of turn!" is shown.
   pub readonly skipped_since_warning: Duration = 0s,
 }
-  claim @played_to >= 0s and @skipped_since_warning >= 0s
+  claim @played_to >= 0s
+  claim 0s <= @skipped_since_warning <= @job.clock
 
 pub fn App.new() -> App { App { job: Job.new(:chisel) } }
 
@@ -47,6 +48,7 @@ pub fn App.screen(self) -> Screen {
 pub fn App.choose(edit self, step: Int) {
   @job = Job.new(Order.all[(Int(@job.order) + step).floor_mod(Order.all.size)])
   @is_choosing = true
+  @skipped_since_warning = 0s
 }
 
 // Whether the order that has been taken can still be put back in the book.
@@ -86,6 +88,10 @@ pub fn App.make_move(edit self, move: Move) {
   claim Job.advance never called and Job.new never called
   claim @is_paused == old @is_paused and @played_to == old @played_to
 
+  // Only a new blow out of turn starts the warning's second again.
+  claim @skipped_since_warning == old @skipped_since_warning
+    or @job.last_out_of_turn_time == @job.clock
+
   if @is_paused { return }
   if move is :peen(aim) and @job.can_swing_hammer() and @job.peen_refusal(aim) is some(reason) {
     @last_refusal = reason
@@ -104,6 +110,7 @@ pub fn App.catch_up(edit self, now: Duration) {
   // Only time passes, and none in a pause.
   claim Job.make_move never called and Job.new never called
   claim @is_paused == old @is_paused and (not @is_paused or @job == old @job)
+  claim @skipped_since_warning == old @skipped_since_warning
 
   // A job keeps to real time, in the fire or out of it, and only loses what a stall took past 0.1s.
   spec from = max(old @played_to, now - 100ms)
@@ -128,8 +135,30 @@ pub fn App.catch_up(edit self, now: Duration) {
   @keep_best_score()
 }
 
+// Whether the job and its best score are as waiting out the fire would have left them, with no skip
+// left over, and none of the warning's second used.
+spec fn App.has_skipped_from(self, before: App) -> Bool {
+  had = before.best_scores.get(@job.order)
+  @job == before.job.after_waiting(before.job.fire_left / tick)
+    and @best_scores.get(@job.order)
+      == (if @job.is_open() { had } else { max(had else 0, score_of(@job).total()) })
+    and not @is_skip_wanted
+    and @played_to == before.played_to
+    and @job.clock - @skipped_since_warning == before.job.clock - before.skipped_since_warning
+}
+
 // Skips the rest of the wait at the fire, as soon as no swing is up.
 pub fn App.ask_to_skip_fire(edit self) {
+  // It does nothing in a pause, on the anvil or away from the forge, and never cuts a swing short.
+  spec before = old self
+  claim if not before.is_clock_running() or before.job.fire_left == 0s {
+    self == before
+  } else if before.job.helper.swing() is not none {
+    self == App { ..before, is_skip_wanted: true }
+  } else {
+    @has_skipped_from(before)
+  }
+
   if not @is_clock_running() or not @job.is_in_fire() { return }
   @is_skip_wanted = true
   @skip_fire_if_due()
@@ -137,6 +166,13 @@ pub fn App.ask_to_skip_fire(edit self) {
 
 // Every swing has to be seen for its whole beat, so a skip waits for one that's up to land.
 pub fn App.skip_fire_if_due(edit self) {
+  spec before = old self
+  claim if before.is_skip_wanted and not before.is_paused and before.job.helper.swing() is none {
+    @has_skipped_from(before)
+  } else {
+    self == before
+  }
+
   if not @is_skip_wanted or @is_paused or @job.helper.swing() is not none { return }
   @is_skip_wanted = false
   from = @job.clock

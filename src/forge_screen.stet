@@ -166,7 +166,7 @@ fn draw_advice(edit frame: Frame, job: Job, is_paused: Bool, refusal: Refusal?, 
   }
 
   is_warned =
-    not is_paused and job.last_out_of_turn_time is some(time) and job.clock - time - skipped < 1s
+    not is_paused and job.last_out_of_turn_time is some(time) and job.clock < time + skipped + 1s
   if is_warned { frame.put(1, advice_row, warning, alarm) }
   (text, style) = advice(job, is_paused, is_warned, refusal)
   frame.put(if is_warned { warning.size + 2 } else { 1 }, advice_row, text, style)

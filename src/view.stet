@@ -119,7 +119,10 @@ fn press(edit app: App, key: Key, is_seen: Bool) {
 }
 
 fn draw(edit frame: Frame, app: App) {
-  claim if app.screen() is :forge { forge_screen.draw(job: app.job) called }
+  claim if app.screen() is :forge {
+    forge_screen.draw(job: app.job, skipped: app.skipped_since_warning) called
+  }
+
   claim if app.screen() is :score { score_screen.draw(job: app.job) called }
 
   var stage = Frame.new((stage_columns, stage_rows))
