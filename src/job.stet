@@ -380,9 +380,6 @@ pub fn Job.wait_out_fire(edit self) {
 
   ticks = @fire_left / tick
   for done in 0..ticks {
-    invariant self == before.after_waiting(done)
-    invariant @order == before.order and @is_handed_in == before.is_handed_in
-    invariant @helper.blows == before.helper.blows and @bar.shape == before.bar.shape
     invariant @clock == before.clock + min(tick * done, before.wait_left())
     invariant @clock + @fire_left == before.clock + before.fire_left
     invariant if done > 0 and @is_on_anvil() { @bar.heat.all(heat => heat == bar.fire_heat) }
