@@ -56,6 +56,7 @@ These hold for every move and every tick of any job.
 - Your first blow out of turn in a swing is always a fault, and nothing else is. No swing costs more than one.
 - No job ends, reaches the score screen or sets a best score before your first blow.
 - The bar gets hotter only in the fire. It goes there only when you reheat it, and comes out at full heat after five seconds on the clock.
+- A skip leaves the whole job, and its order's best score, as waiting without touching a key would have. It takes just the time that was left in the fire, or stops at the deadline, and is never a blow or a fault. Asking for one does nothing in a pause, on the anvil or away from the forge. In the fire it skips that one wait at once, unless a swing is up, and no part of a swing is ever skipped.
 - The fit is 100% just when every number is within 2. If one shape is nowhere further from the pattern than another, or has fewer units that are out by more than 2, its fit is no lower.
 - The game's score is the points given above. For the same order, a job with no lower a fit, no more time and no more faults never scores less. An unworked bar scores nothing.
 - A key makes at most one move, and neither moves nor time reach a paused job. The job keeps up with the time that it's told, except that after a stall one step takes in no more than 0.1 seconds. The forge doesn't give way to the score until the job has ended.
@@ -64,7 +65,7 @@ These are proved of what the game asks to have drawn. That it's put in the right
 - YOU is lit just when Space would count: the bar is on the anvil, your hammer is up, and it's your turn or you're alone.
 - Every frame of the forge has the number of peen blows left, and "WAVED OFF" if the helper is.
 - The ball goes out evenly over each swing, and comes back evenly over one beat of your pace. Every frame of the forge that has a swing names its weight.
-- "Out of turn!" is there for a whole second of the job's clock after any blow out of turn, unless the game is paused or the job has ended. "It fits!" is there whenever the fit is 100%, warning or not, except in a pause or the fire.
+- "Out of turn!" is there for a whole second of the job's clock after any blow out of turn, not counting time that's skipped, unless the game is paused or the job has ended. "It fits!" is there whenever the fit is 100%, warning or not, except in a pause or the fire.
 - The header has the fit, the faults and the heat of the section under the hammers. That's 600°C or less just when the iron is too cold to move.
 - The score screen has the job's own fit and score. On both screens, each picture is made from the right face of the bar and of its pattern, and the score screen also draws both faces of the pattern by itself.
 
@@ -74,6 +75,8 @@ These are proved of what the game asks to have drawn. That it's put in the right
 - That the picture's colors keep their meanings with 16, 256 or all colors.
 - That the warning goes when its second is up, and gives way to the pause message.
 - That the advice says why a peen key did nothing, and for just a second of play. That the reason which the job gives is true is proved, and so is that only a pause, the fire, the warning and "It fits!" hide it.
+- That a skip which was waiting for a swing happens as soon as that has landed.
+- That the handles and sparks leave no black where the metal is.
 - That the sledge is put down, and what the line of keys offers.
 - That the pattern on the score screen can be read back whole, whatever the piece.
 - That Q pauses a job whose clock is running, and quits everywhere else.
