@@ -33,7 +33,7 @@ The ball on the track shows whose beat it is. Strike as it reaches YOU to hold t
 
 Your own hammer moves 2. Every blow moves less as the iron cools, and nothing at 600°C.
 
-A reheat always costs five seconds on the clock, but you needn't watch them. Tab leaves the job as waiting would have, and if the deadline comes first, the job ends there. If the sledge is still up, you see it land before the rest is skipped.
+A reheat always costs five seconds on the clock, but you needn't watch them. Tab leaves the job as waiting would have, and if the deadline comes first, the job ends there. If a swing is still under way, the skip waits for it to end, which takes 0.9 seconds at most. Until then the bar is in the fire, and Space does nothing.
 
 Finish alone. Once you've waved the helper off, no new swing starts, though one that's up lands as usual. After that you're alone, and there are no turns or faults. But after each blow your hammer takes half a second to come up, and YOU is lit when it has.
 
@@ -51,22 +51,26 @@ These hold for every move and every tick of any job.
 - The sledge moves metal only at the end of a swing that has lasted its whole beat, at least 0.4 seconds, and with that swing's force. None of your moves hurries or alters a swing.
 - From when you wave the helper off until you call the helper back, no swing starts. If the same swing is still up when you call, the two waves have changed nothing. Otherwise the helper rests until your next blow. Every job starts with the helper working, and a wave does nothing before the first blow.
 - Alone, you make no faults. For half a second after each blow that you strike alone, Space and the peen change nothing in the job, and no swing is up.
-- No job gets more than eight peen blows. Each one that you're charged for moved as many units as Space would, at least one, and all to where you aimed. It counts toward the pace. A peen key is a blow just when you're alone, have one left and it can move metal, and otherwise it changes nothing in the job.
+- No job gets more than eight peen blows. Each one that you're charged for moved as many units as Space would, at least one, and all to where you aimed. It counts toward the pace.
+- The peen strikes just when you're alone, the bar is on the anvil, your hammer is up, you have a peen blow left and it would move metal. Otherwise it changes nothing in the job.
 - Besides those that you strike alone, you get at most one blow between two of the sledge's. A blow in turn always counts once your hammer is up, and one out of turn moves nothing and doesn't set the pace. Only you slide or turn the bar.
 - Your first blow out of turn in a swing is always a fault, and nothing else is. No swing costs more than one.
 - No job ends, reaches the score screen or sets a best score before your first blow.
 - The bar gets hotter only in the fire. It goes there only when you reheat it, and comes out at full heat after five seconds on the clock.
-- A skip leaves the whole job, and its order's best score, as waiting without touching a key would have. It takes just the time that was left in the fire, or stops at the deadline, and is never a blow or a fault. Asking for one does nothing in a pause, on the anvil or away from the forge. In the fire it skips that one wait at once, unless a swing is up, and no part of a swing is ever skipped.
+- A skip leaves the whole job as waiting without touching a key would have. It takes just the time that was left in the fire, and is never a blow or a fault. If the deadline comes first, the job ends there, and its score counts toward your best.
+- A skip that you ask for in the fire happens at once, unless a swing is up. No part of a swing is ever skipped. Asking does nothing in a pause, on the anvil or away from the forge.
 - The fit is 100% just when every number is within 2. If one shape is nowhere further from the pattern than another, or has fewer units that are out by more than 2, its fit is no lower.
 - The game's score is the points given above. For the same order, a job with no lower a fit, no more time and no more faults never scores less. An unworked bar scores nothing.
-- A key makes at most one move, and neither moves nor time reach a paused job. The job keeps up with the time that it's told, except that after a stall one step takes in no more than 0.1 seconds. The forge doesn't give way to the score until the job has ended.
+- A key makes at most one move. A paused job takes no moves, and its clock stands still. The score screen comes up only when the job has ended.
+- Apart from skips, a running job's clock keeps to the time that the game is told. After a stall, it jumps 0.1 seconds at most.
 
-These are proved of what the game asks to have drawn. That it's put in the right place, and that nothing is drawn over it, is only tested.
-- YOU is lit just when Space would count: the bar is on the anvil, your hammer is up, and it's your turn or you're alone.
+These are proved of what the game asks to have drawn. It's only tested that each is put in the right place, that nothing is drawn over it, and that the screen shows a pause just when there is one.
+- YOU is lit just when Space would count: the bar is on the anvil, your hammer is up, and it's your turn or you're alone. A pause leaves it as it was, though Space does nothing then.
 - Every frame of the forge has the number of peen blows left, and "WAVED OFF" if the helper is.
 - The ball goes out evenly over each swing, and comes back evenly over one beat of your pace. Every frame of the forge that has a swing names its weight.
-- "Out of turn!" is there for a whole second of the job's clock after any blow out of turn, not counting time that's skipped, unless the game is paused or the job has ended. "It fits!" is there whenever the fit is 100%, warning or not, except in a pause or the fire.
-- The header has the fit, the faults and the heat of the section under the hammers. That's 600°C or less just when the iron is too cold to move.
+- "Out of turn!" is there for a whole second of play after any blow out of turn, unless the job ends first. Pauses and skips don't use up that second.
+- "It fits!" is there whenever the fit is 100%, warning or not, except in a pause or the fire.
+- The header has the fit, the faults and the heat of the section under the hammers. That heat is 600°C or less just when the iron is too cold to move.
 - The score screen has the job's own fit and score. On both screens, each picture is made from the right face of the bar and of its pattern, and the score screen also draws both faces of the pattern by itself.
 
 ## What's only tested
@@ -74,17 +78,18 @@ These are proved of what the game asks to have drawn. That it's put in the right
 - That a spot of any size up to 48 units is drawn at that size, with pale or blue if it doesn't fit. The curves between sections have only a few examples.
 - That the picture's colors keep their meanings with 16, 256 or all colors.
 - That the warning goes when its second is up, and gives way to the pause message.
-- That the advice says why a peen key did nothing, and for just a second of play. That the reason which the job gives is true is proved, and so is that only a pause, the fire, the warning and "It fits!" hide it.
-- That a skip which was waiting for a swing happens as soon as that has landed.
+- That the advice says why a peen key did nothing, and for just a second of play. The reason is proved to be true when you press the key, but it stays up even if it stops being true.
+- That a wait is skipped only if you ask, and that a skip which was waiting for a swing happens as soon as that has landed.
 - That the handles and sparks leave no black where the metal is.
 - That the sledge is put down, and what the line of keys offers.
 - That the pattern on the score screen can be read back whole, whatever the piece.
 - That Q pauses a job whose clock is running, and quits everywhere else.
 - That Esc goes back to the same order, and is offered just while it works.
 - That striking as the ball reaches YOU holds each pace.
-- Which key does what, that the game is told the real time, and that it stands still in a small or frozen terminal.
+- Which key does what.
+- That the game is told the real time, and that it stands still in a small or frozen terminal.
 - The forces in the table above, and that a new order starts with a new bar.
-- That each finished job reaches the order book. Keeping the better of two scores there is proved.
+- That a job which you hand in, or whose time runs out without a skip, counts toward your best. Keeping the better of two scores is proved.
 - The balance. Simulated smiths play every order, to check that it can be finished and that easing off and reheating pay. They don't wave or peen.
 
 One script plays the built program on a pseudo-terminal.
