@@ -616,6 +616,60 @@ test "after Tab the advice doesn't still say that the iron is too black to peen"
   expect game.press("f\t").contains("You're working alone")
 }
 
+fn keys_in(screen: Str) -> Text { "{screen.lines()[23].trim()}" }
+
+// Time has just run out on a chisel that scores 80, by a skip or not.
+fn out_of_time() -> Game {
+  var game = at_the_anvil()
+  _ = game.press("hhhh ")
+  _ = game.wait(87s)
+  _ = game.press("f")
+  _ = game.play([each((88s, "\t"), (90s, ""))])
+  game
+}
+
+test "for a second after time runs out, Q does nothing and isn't offered" {
+  var game = out_of_time()
+  scored = game.screen()
+  expect line_with(scored, "Score") == "Score 80"
+  for gap in [300ms, 600ms] {
+    _ = game.wait(gap)
+    expect game.press("q") == scored and not game.session.has_quit()
+  }
+
+  expect keys_in(scored) == "R forge it again  N next order"
+  later = game.wait(200ms)
+  expect line_with(later, "Score") == "Score 80" and not game.session.has_quit()
+  expect keys_in(later) == "R forge it again  N next order  Q quit"
+  _ = game.press("q")
+  expect game.session.has_quit()
+}
+
+test "in that second, Q still quits after N, R or another job's Enter, and on a small terminal" {
+  (keys, columns, text) = each(
+    ("n", 80, "Chisel 1:30 80"),
+    ("r", 80, "Time 1:30"),
+    ("r \r", 80, "Chisel: handed in"),
+    ("", 79, "Enlarge the terminal"),
+  )
+
+  var game = out_of_time()
+  _ = game.wait(300ms)
+  _ = game.press("q")
+  expect not game.session.has_quit()
+  game.session.resize((columns, 24))
+  expect game.press(keys).words().list().join(" ").contains(text)
+  _ = game.press("q")
+  expect game.session.has_quit()
+}
+
+test "Q quits at once after Enter" {
+  var game = at_the_anvil()
+  expect keys_in(game.play([(0s, " "), (2s, "\r")])).ends_with("Q quit")
+  _ = game.press("q")
+  expect game.session.has_quit()
+}
+
 type Step =
   | slide_left
   | slide_right
