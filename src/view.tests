@@ -4,14 +4,14 @@ const right = "\x1b[C"
 const up = "\x1b[A"
 const escape = "\x1b"
 
-type Game { app: App, session: ui.Session }
+type Game { app: App, session: ui.Session, is_frozen: Bool = false }
 
 fn Game.new(size: (Int, Int) = (80, 24)) -> Game {
   Game { app: App.new(), session: ui.Session.new(size) }
 }
 
 fn Game.frame(edit self) -> Frame {
-  @session.render((edit provider) => with ui.View = edit provider { show(edit @app) })
+  @session.render((edit provider) => with ui.View = edit provider { show(edit @app, @is_frozen) })
 }
 
 fn Game.screen(edit self) -> Text { @frame().text() }
@@ -739,5 +739,37 @@ test "Esc is offered, and does anything, just in an unpaused forge before a blow
     } else {
       expect game.screen() == screen and game.app.job == before.job
     }
+  }
+}
+
+// Real milliseconds between two keys. More than 100 is a stall.
+type Gap = Int where 0 <= it <= 400
+
+test "however time runs out, no key but R or N takes the score away for one real second" (
+  last_gap: Gap,
+  presses: [(Gap, Step, Bool); 10],
+) {
+  var game = at_the_anvil()
+  _ = game.press(" ")
+  _ = game.wait(1s)
+  _ = game.press("f\t".repeat(17))
+
+  // From 86 seconds, the deadline comes on the anvil, in the fire, by a skip or after a swing.
+  _ = game.press(each("", "f", "f\t", " f\t"))
+  while game.app.screen() is :forge {
+    game.session.advance(Duration.from_ms(100 + last_gap))
+    _ = game.screen()
+  }
+
+  var shown = 0s
+  for (ms, step, is_frozen) in presses {
+    game.is_frozen = is_frozen
+    game.session.advance(Duration.from_ms(ms))
+    shown += Duration.from_ms(ms)
+    screen = game.press(if step is :again | :next | :wait { "x" } else { keys_for(step) })
+    expect screen.contains("time is up") and screen.contains("Q quit") == (shown >= 1s)
+    _ = game.press("q")
+    expect game.session.has_quit() == (shown >= 1s)
+    if game.session.has_quit() { return }
   }
 }
