@@ -17,6 +17,7 @@
 11. From when I wave the helper off until I call the helper back, no swing starts.
 12. No job gets more than eight peen blows, and each one that I'm charged for moved metal, all of it to where I aimed.
 13. Skipping the wait at the fire never gains or loses me anything. It leaves the bar, the clock, the helper and the score as waiting would have.
+14. On a terminal that's large enough, a Q in the second after time runs out never takes my score off the screen.
 
 ## Other rules
 - The clock and the cooling start at the first blow. F, W and Enter do nothing before it.
@@ -29,7 +30,7 @@
 - After any blow alone, the hammer takes 0.5 seconds of the job's clock to come up, even if the helper is called back. Until then Space and the peen do nothing at all: there's no fault, and no advice about it.
 - The peen takes as many units as Space would. A puts them all in the next section toward the tongs, D in the next toward the tip, and S in the same section's other measure. Its blows cost no points.
 - A peen key is no blow, and no fault, if the smith isn't alone, none are left, the bar is in the fire, the spot is black or down to 2 units, or there's no section on that side. If the key was pressed outside the fire and a pause, the advice gives the first of those reasons for a second of play, even before the first blow, when the clock is still. The fire, a pause, "Out of turn!" and "It fits!" hide it, and a skip ends it.
-- In a job that has had its first blow and isn't paused, Q pauses, on a frozen terminal too. Everywhere else, and on a terminal that's too small, it quits. Every pause says "Paused. Press P to go on, or Q to quit."
+- In a job that has had its first blow and isn't paused, Q pauses, on a frozen terminal too. For one real second after time runs out, by a skip or not, it does nothing on the score screen, and the line of keys leaves it out. That second starts as the score comes up, and no key, stall or freeze makes it longer. Everywhere else, and on a terminal that's too small, Q quits. Every pause says "Paused. Press P to go on, or Q to quit."
 - The forge always shows how many peen blows are left, and "WAVED OFF" from the wave until the call back. The sledge lies beside the anvil while the smith is alone, except that no hammer is drawn while the bar is in the fire. The line of keys offers W, the peen while the smith is alone, and Q only along with Esc.
 - "Out of turn!" stays for one second of the job's clock after the latest blow out of turn, not counting time that Tab skips. The pause message takes its place during a pause. It hides all other advice but "It fits!", which is shown beside it. "It fits!" never shows while the bar is in the fire.
 - The bar can be slid and turned at any time, even in the fire. The sledge hits whatever is under it when it lands.

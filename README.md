@@ -19,7 +19,7 @@ It needs a terminal of at least 80 by 24, and looks best in full color. With no 
 | Enter | Hand the piece in, once you've struck it |
 | Esc | Go back to the order book, until your first blow |
 | P | Pause, or go on |
-| Q | Quit. While the clock is running it pauses, and a second Q quits |
+| Q | Quit. While the clock is running it pauses, and a second Q quits. For a second after time runs out, it does nothing |
 
 Pale metal stands above the pattern, and blue is where metal is missing. The numbers say by how many units. Strike the high spots: each blow squeezes metal into the next sections, and some of it out sideways. A number within 2 of zero is a fit.
 
@@ -83,7 +83,7 @@ These are proved of what the game asks to have drawn. It's only tested that each
 - That the handles and sparks leave no black where the metal is.
 - That the sledge is put down, and what the line of keys offers.
 - That the pattern on the score screen can be read back whole, whatever the piece.
-- That Q pauses a job whose clock is running, and quits everywhere else.
+- That Q pauses a job whose clock is running, does nothing for a real second after time runs out, and otherwise quits.
 - That Esc goes back to the same order, and is offered just while it works.
 - That striking as the ball reaches YOU holds each pace.
 - Which key does what.

@@ -11,6 +11,9 @@ const longest_step = 100ms
 // How long the player is told why a peen key did nothing.
 const refusal_time = 1s
 
+// For this much real time after the deadline, a Q is taken to be a pause that came too late.
+const late_pause_time = 1s
+
 pub type App {
   pub readonly job: Job,  // In the order book, this is a new job for the order that's selected.
   pub readonly is_paused: Bool = false,
@@ -18,6 +21,10 @@ pub type App {
   is_choosing: Bool = true,
   played_to: Duration = 0s,      // the real time that the job has been brought up to
   is_skip_wanted: Bool = false,  // whether the rest of this wait at the fire is to be skipped
+
+  // These are exact real times, which go on while the game stands still.
+  real_time: Duration = 0s,
+  last_open_time: Duration = 0s,  // the latest at which the job had yet to end
 
   // This is timed here and not by the job's clock, which stands still until the first blow.
   last_refusal: Refusal? = none,
@@ -63,6 +70,12 @@ pub fn App.is_clock_running(self) -> Bool {
   claim result == (not @is_choosing and not @is_paused and @job.is_running())
 
   @screen() is :forge and not @is_paused and @job.has_begun()
+}
+
+pub fn App.has_time_just_run_out(self) -> Bool {
+  claim result == (@job.clock == @job.order.time_allowed and @real_time < @last_open_time + 1s)
+
+  @job.time_left() <= 0s and @real_time < @last_open_time + late_pause_time
 }
 
 // Takes a new bar to the anvil.
@@ -111,6 +124,7 @@ pub fn App.catch_up(edit self, now: Duration) {
   claim Job.make_move never called and Job.new never called
   claim @is_paused == old @is_paused and (not @is_paused or @job == old @job)
   claim @skipped_since_warning == old @skipped_since_warning
+  claim @has_noted_time(old self, now)
 
   // A job keeps to real time, in the fire or out of it, and only loses what a stall took past 0.1s.
   spec from = max(old @played_to, now - 100ms)
@@ -119,6 +133,7 @@ pub fn App.catch_up(edit self, now: Duration) {
     @job.clock == old @job.clock + (@played_to - from) or @job.clock == @job.order.time_allowed
   }
 
+  @note_time(now)
   @played_to = max(@played_to, now - longest_step)
   ticks = (now - @played_to) / tick
   for done in 0..ticks {
@@ -144,6 +159,8 @@ spec fn App.has_skipped_from(self, before: App) -> Bool {
       == (if @job.is_open() { had } else { max(had else 0, score_of(@job).total()) })
     and not @is_skip_wanted
     and @played_to == before.played_to
+    and @real_time == before.real_time
+    and @last_open_time == before.last_open_time
     and @job.clock - @skipped_since_warning == before.job.clock - before.skipped_since_warning
 }
 
@@ -185,8 +202,21 @@ pub fn App.skip_fire_if_due(edit self) {
 // Lets real time go by without the job, which won't make up for it later.
 pub fn App.skip_to(edit self, now: Duration) {
   claim @job == old @job and @played_to >= now
+  claim @has_noted_time(old self, now)
 
+  @note_time(now)
   @played_to = max(@played_to, now)
+}
+
+// The second after the deadline starts when the job ends, and nothing makes it longer.
+spec fn App.has_noted_time(self, before: App, now: Duration) -> Bool {
+  @real_time == now
+    and @last_open_time == if before.job.is_open() { now } else { before.last_open_time }
+}
+
+fn App.note_time(edit self, now: Duration) {
+  @real_time = now
+  if not @job.is_over() { @last_open_time = now }
 }
 
 fn App.keep_best_score(edit self) {

@@ -40,6 +40,7 @@ fn key_help(app: App) -> Text {
     :forge if app.job.helper.is_waved_off =>
       "←→ slide  ↑↓ turn  Space strike  {fire}  W recall  Enter hand in  P pause"
     :forge => "←→ slide  ↑↓ turn  Space strike  {fire}  W wave off  Enter hand in  P pause"
+    :score if app.has_time_just_run_out() => "R forge it again  N next order"
     :score => "R forge it again  N next order  Q quit"
   }
 }
@@ -96,8 +97,14 @@ fn press(edit app: App, key: Key, is_seen: Bool) {
 
   claim if not is_seen { App.catch_up never called }
 
+  // No key quits from the score in the second after time runs out.
+  claim if app.screen() is :score and app.has_time_just_run_out() { ui.quit never called }
+
   keep_time(edit app, is_seen)
   match (app.screen(), key) {
+    // A Q that was meant to pause may come just too late.
+    (:score, :char('q')) if app.has_time_just_run_out() => {}
+
     // Q is easy to hit by mistake, so it takes a second one to give up a job.
     (_, :char('q')) => if app.is_clock_running() { app.toggle_pause() } else { ui.quit() }
 
