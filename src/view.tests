@@ -616,6 +616,7 @@ test "after Tab the advice doesn't still say that the iron is too black to peen"
   expect game.press("f\t").contains("You're working alone")
 }
 
+fn advice_in(screen: Str) -> Text { "{screen.lines()[22].trim()}" }
 fn keys_in(screen: Str) -> Text { "{screen.lines()[23].trim()}" }
 
 // Time has just run out on a chisel that scores 80, by a skip or not.
@@ -668,6 +669,23 @@ test "Q quits at once after Enter" {
   expect keys_in(game.play([(0s, " "), (2s, "\r")])).ends_with("Q quit")
   _ = game.press("q")
   expect game.session.has_quit()
+}
+
+const skip_message = "Skipping as soon as the sledge has landed."
+
+test "while a skip waits for the sledge, the advice says so, and Space does nothing" {
+  var game = at_the_anvil()
+  waiting = game.play([(0s, " "), (150ms, "f"), (300ms, "\t")])
+  expect advice_in(waiting) == skip_message and waiting.contains("SLEDGE: light")
+  expect advice_in(game.press_in_vain(450ms, " ")) == skip_message
+  expect advice_in(game.play([(500ms, "p")])) == pause_message
+  expect advice_in(game.press("p")) == skip_message
+  expect advice_in(game.wait_until(890ms)) == skip_message
+
+  game.session.advance(10ms)
+  expect advice_in(game.press("x")) == "The helper is resting, and waits for your blow."
+  expect game.app.job.clock == 5150ms
+  expect advice_in(game.play([(6s, " f")])) == "In the fire for 5s. Choose where to strike next."
 }
 
 type Step =
