@@ -791,3 +791,24 @@ test "however time runs out, no key but R or N takes the score away for one real
     if game.session.has_quit() { return }
   }
 }
+
+// Generated steps seldom ask for a skip during a swing, so they're mixed in among ones that do.
+test "a Tab that's heard is done or announced, and no other wait is skipped or said to be" (
+  rounds: [[Step; 4]; 4],
+) {
+  var game = at_the_anvil(), is_asked = false
+  for steps in rounds {
+    for step in [Step.strike, steps[0], :reheat, steps[1], :skip, steps[2], steps[3], :wait] {
+      if step is :enter | :back { continue }
+      (job, is_paused) = (game.app.job, game.app.is_paused)
+      if step is :skip and job.is_in_fire() and not is_paused { is_asked = true }
+      screen = if step is :wait { game.wait(400ms) } else { game.press(keys_for(step)) }
+
+      expect is_asked or game.app.job.clock <= job.clock + 400ms
+      if not game.app.job.is_in_fire() { is_asked = false }
+      is_hidden = game.app.is_paused or screen.contains("Out of turn!")
+      expect screen.contains(skip_message) == (is_asked and not is_hidden)
+      expect not is_asked or screen.contains("SLEDGE: ")
+    }
+  }
+}
