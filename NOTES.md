@@ -36,7 +36,7 @@
 - The bar can be slid and turned at any time, even in the fire. The sledge hits whatever is under it when it lands.
 - A swing that's under way when the bar goes to the fire lands on the bare anvil. Space does nothing then, and isn't a fault.
 - In the fire, Tab skips to when the bar comes out, or to the deadline if that's sooner. It does nothing in a pause, on the anvil or on the other screens. The line of keys offers it in place of F just while the bar is in the fire.
-- If a swing is up when Tab is pressed in the fire, play goes on until it has landed, and then the rest is skipped with no second press. Keys work as usual meanwhile, and a pause only puts the skip off.
+- If a swing is up when Tab is pressed in the fire, play goes on until it has landed, and then the rest is skipped with no second press. Keys work as usual meanwhile, and a pause only puts the skip off. While it waits, the advice is "Skipping as soon as the sledge has landed.", which only a pause or "Out of turn!" hides.
 - Unless it's the peen's, a third of what a blow moves, rounded down, bulges sideways. The neighbors share the rest, with an odd unit going toward the tip, and an end section gives it all to its one neighbor.
 - No section gets thinner or narrower than 2 units. There's no upper limit, but a tall heap is drawn cut off.
 - What a blow moves falls evenly from its full force at 1200°C to nothing at 600°C, and is rounded up to a whole unit. The header gives the heat of the section under the hammers, rounded up to 10°C.

@@ -33,7 +33,7 @@ The ball on the track shows whose beat it is. Strike as it reaches YOU to hold t
 
 Your own hammer moves 2. Every blow moves less as the iron cools, and nothing at 600°C.
 
-A reheat always costs five seconds on the clock, but you needn't watch them. Tab leaves the job as waiting would have, and if the deadline comes first, the job ends there. If a swing is still under way, the skip waits for it to end, which takes 0.9 seconds at most. Until then the bar is in the fire, and Space does nothing.
+A reheat always costs five seconds on the clock, but you needn't watch them. Tab leaves the job as waiting would have, and if the deadline comes first, the job ends there. If a swing is still under way, the skip waits for it to end, which takes 0.9 seconds at most. Until then the advice says that it's skipping, the bar is in the fire, and Space does nothing.
 
 Finish alone. Once you've waved the helper off, no new swing starts, though one that's up lands as usual. After that you're alone, and there are no turns or faults. But after each blow your hammer takes half a second to come up, and YOU is lit when it has.
 
@@ -69,6 +69,7 @@ These are proved of what the game asks to have drawn. It's only tested that each
 - Every frame of the forge has the number of peen blows left, and "WAVED OFF" if the helper is.
 - The ball goes out evenly over each swing, and comes back evenly over one beat of your pace. Every frame of the forge that has a swing names its weight.
 - "Out of turn!" is there for a whole second of play after any blow out of turn, unless the job ends first. Pauses and skips don't use up that second.
+- While the bar is in the fire and a skip is waiting, the advice says so, except in a pause or behind "Out of turn!".
 - "It fits!" is there whenever the fit is 100%, warning or not, except in a pause or the fire.
 - The header has the fit, the faults and the heat of the section under the hammers. That heat is 600°C or less just when the iron is too cold to move.
 - The score screen has the job's own fit and score. On both screens, each picture is made from the right face of the bar and of its pattern, and the score screen also draws both faces of the pattern by itself.
@@ -79,7 +80,7 @@ These are proved of what the game asks to have drawn. It's only tested that each
 - That the picture's colors keep their meanings with 16, 256 or all colors.
 - That the warning goes when its second is up, and gives way to the pause message.
 - That the advice says why a peen key did nothing, and for just a second of play. The reason is proved to be true when you press the key, but it stays up even if it stops being true.
-- That a wait is skipped only if you ask, and that a skip which was waiting for a swing happens as soon as that has landed.
+- That a wait is skipped, or said to be, only if you ask, and that a skip which was waiting for a swing happens as soon as that has landed.
 - That the handles and sparks leave no black where the metal is.
 - That the sledge is put down, and what the line of keys offers.
 - That the pattern on the score screen can be read back whole, whatever the piece.

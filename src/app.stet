@@ -18,9 +18,9 @@ pub type App {
   pub readonly job: Job,  // In the order book, this is a new job for the order that's selected.
   pub readonly is_paused: Bool = false,
   pub readonly best_scores: Map<Order, Int> = Map(),
+  pub readonly is_skip_wanted: Bool = false,  // whether the rest of this wait is to be skipped
   is_choosing: Bool = true,
-  played_to: Duration = 0s,      // the real time that the job has been brought up to
-  is_skip_wanted: Bool = false,  // whether the rest of this wait at the fire is to be skipped
+  played_to: Duration = 0s,  // the real time that the job has been brought up to
 
   // These are exact real times, which go on while the game stands still.
   real_time: Duration = 0s,

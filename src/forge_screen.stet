@@ -33,10 +33,17 @@ pub fn draw(
   is_paused: Bool,
   refusal: Refusal? = none,
   skipped: Duration = 0s,
+  is_skip_wanted: Bool = false,
 ) {
   // The header, the beat and the advice are in every frame, even in the fire or a pause.
   claim draw_header(job: job) called and hammers.draw_beat(job: job) called
-  claim draw_advice(job: job, is_paused: is_paused, refusal: refusal, skipped: skipped) called
+  claim draw_advice(
+    job: job,
+    is_paused: is_paused,
+    refusal: refusal,
+    skipped: skipped,
+    is_skip_wanted: is_skip_wanted,
+  ) called
   claim Frame.put(text: "Peen blows {job.peens_left}") called
 
   // The picture under the hammers is of the face that they'll hit, and the lower one of the other.
@@ -74,7 +81,7 @@ pub fn draw(
 
   hammers.draw_beat(edit frame, job, beat_row)
   frame.put(1, beat_row, "Peen blows {job.peens_left}", plain)
-  draw_advice(edit frame, job, is_paused, refusal, skipped)
+  draw_advice(edit frame, job, is_paused, refusal, skipped, is_skip_wanted)
 }
 
 table measure(face: Face) -> Str {
@@ -139,7 +146,14 @@ fn draw_tongs(edit frame: Frame, left: Int) {
   frame.put(left - 12, bar_floor, "━━━━━━━━┻━━━", faint)
 }
 
-fn draw_advice(edit frame: Frame, job: Job, is_paused: Bool, refusal: Refusal?, skipped: Duration) {
+fn draw_advice(
+  edit frame: Frame,
+  job: Job,
+  is_paused: Bool,
+  refusal: Refusal?,
+  skipped: Duration,
+  is_skip_wanted: Bool,
+) {
   // Only a pause hides the warning in the second of play after a blow out of turn.
   claim if not is_paused
       and job.last_out_of_turn_time is some(time)
@@ -155,25 +169,38 @@ fn draw_advice(edit frame: Frame, job: Job, is_paused: Bool, refusal: Refusal?, 
     Frame.put(text: "It fits! Press Enter before another blow spoils it.") called
   }
 
+  spec is_warning_over = job.last_out_of_turn_time is none
+    or (job.last_out_of_turn_time is some(time) and job.clock >= time + skipped + 1s)
+
   // Only those two, a pause or the fire hide why the peen did nothing.
   claim if refusal is some(reason)
       and not is_paused
       and job.fire_left == 0s
       and job.order.fit(job.bar.shape) < 100
-      and (job.last_out_of_turn_time is none
-        or (job.last_out_of_turn_time is some(time) and job.clock >= time + skipped + 1s)) {
+      and is_warning_over {
     Frame.put(text: explanation(reason)) called
+  }
+
+  // Only a pause or the warning hides that a skip is waiting.
+  claim if is_skip_wanted and job.fire_left > 0s and not is_paused and is_warning_over {
+    Frame.put(text: "Skipping as soon as the sledge has landed.") called
   }
 
   is_warned =
     not is_paused and job.last_out_of_turn_time is some(time) and job.clock < time + skipped + 1s
   if is_warned { frame.put(1, advice_row, warning, alarm) }
-  (text, style) = advice(job, is_paused, is_warned, refusal)
+  (text, style) = advice(job, is_paused, is_warned, refusal, is_skip_wanted)
   frame.put(if is_warned { warning.size + 2 } else { 1 }, advice_row, text, style)
 }
 
 // If `is_warned`, this follows the warning on its line.
-fn advice(job: Job, is_paused: Bool, is_warned: Bool, refusal: Refusal?) -> (Text, Style) {
+fn advice(
+  job: Job,
+  is_paused: Bool,
+  is_warned: Bool,
+  refusal: Refusal?,
+  is_skip_wanted: Bool,
+) -> (Text, Style) {
   // The only good news is that it fits.
   claim if result.1 == palette.good { job.order.fit(job.bar.shape) == 100 }
 
@@ -187,6 +214,8 @@ fn advice(job: Job, is_paused: Bool, is_warned: Bool, refusal: Refusal?) -> (Tex
     ("Let the sledge land, and then strike once.", alarm)
   } else if refusal is some(reason) and not job.is_in_fire() {
     (explanation(reason), strong)
+  } else if is_skip_wanted {
+    ("Skipping as soon as the sledge has landed.", strong)
   } else if not job.has_begun() {
     ("Slide a + under the hammers. The clock starts at your first blow.", plain)
   } else if news is some(:bare_anvil) {

@@ -127,7 +127,11 @@ fn press(edit app: App, key: Key, is_seen: Bool) {
 
 fn draw(edit frame: Frame, app: App) {
   claim if app.screen() is :forge {
-    forge_screen.draw(job: app.job, skipped: app.skipped_since_warning) called
+    forge_screen.draw(
+      job: app.job,
+      skipped: app.skipped_since_warning,
+      is_skip_wanted: app.is_skip_wanted,
+    ) called
   }
 
   claim if app.screen() is :score { score_screen.draw(job: app.job) called }
@@ -142,6 +146,7 @@ fn draw(edit frame: Frame, app: App) {
       app.is_paused,
       app.refusal(),
       app.skipped_since_warning,
+      app.is_skip_wanted,
     )
     :score => score_screen.draw(edit stage, app.job)
   }
