@@ -688,6 +688,54 @@ test "while a skip waits for the sledge, the advice says so, and Space does noth
   expect advice_in(game.play([(6s, " f")])) == "In the fire for 5s. Choose where to strike next."
 }
 
+fn Game.pace_at(edit self, time: Duration) -> Text {
+  _ = @wait_until(time)
+  runs = @frame().runs()[21].filter(run => run.style != palette.faint and run.text.contains(","))
+  runs.map(run => run.text).join(" and ")
+}
+
+fn at_a_quick_pace() -> Game {
+  var game = at_the_anvil()
+  game.strike_at([0s, 950ms, 1900ms, 2850ms])
+  expect game.pace_at(3300ms) == "quick, heavy"
+  game
+}
+
+test "from a reheat on, the row of paces picks out the light swing that will follow it" {
+  var game = at_a_quick_pace()
+  _ = game.play([(3400ms, "f")])
+  for time in [3400ms, 3700ms, 8390ms, 8400ms, 8800ms] {
+    expect game.pace_at(time) == "slow, light"
+  }
+
+  expect game.press(" ").contains("SLEDGE: light")
+}
+
+test "the row of paces keeps a working helper's pace, until the helper rests" {
+  var game = at_a_quick_pace()
+  for ms in 3300..5100 by 10 { expect game.pace_at(Duration.from_ms(ms)) == "quick, heavy" }
+  expect game.pace_at(5100ms) == "slow, light" and game.app.job.helper.stance is :resting
+}
+
+test "alone or with the helper resting, the row picks out the pace that a blow would set" {
+  var game = waved_off()
+  expect game.pace_at(950ms) == "slow, light"
+  game.strike_at([1s])
+  expect game.pace_at(1200ms) == "quick, heavy"
+  _ = game.play([(1500ms, " "), (2s, " "), (2600ms, "w")])
+  expect game.pace_at(3500ms) == "quick, heavy"
+  for time in [3510ms, 4s] { expect game.pace_at(time) == "steady, firm" }
+  if each(false, true) {
+    expect game.press(" ").contains("SLEDGE: firm")
+    _ = game.wait_until(4600ms)
+    job = game.app.job
+    expect job.last_impact is some(:sledge(:steady, _)) and job.last_impact_time == 4600ms
+  } else {
+    expect game.pace_at(4500ms) == "steady, firm"
+    for time in [4510ms, 10s] { expect game.pace_at(time) == "slow, light" }
+  }
+}
+
 type Step =
   | slide_left
   | slide_right
