@@ -18,11 +18,13 @@
 12. No job gets more than eight peen blows, and each one that I'm charged for moved metal, all of it to where I aimed.
 13. Skipping the wait at the fire never gains or loses me anything. It leaves the bar, the clock, the helper and the score as waiting would have.
 14. On a terminal that's large enough, a Q in the second after time runs out never takes my score off the screen.
+15. When my blow wakes a resting helper, the swing has the weight that the row of paces picked out as I struck.
 
 ## Other rules
 - The clock and the cooling start at the first blow. F, W and Enter do nothing before it.
 - Before the first blow, Esc goes back to the order book, with that order selected and no score recorded. It does nothing in a pause or on the other screens. The forge's line of keys offers it in place of Enter, just while it works.
 - The pace is slow until the smith has struck three times.
+- The row of paces follows the job's clock, as a blow does, but is only drawn every 20 ms. So a blow that comes between a change of pace and the next frame has the new pace.
 - Unless the helper is waved off, a blow in the gap starts a swing at once. Without one, the helper starts it a beat after the last one landed, and rests once the smith has been still for five beats.
 - The smith may still strike during a swing that the helper started unprompted, but not in its last 150 ms.
 - W waves the helper off, or back, in the fire too. A swing that's up lands as shown, with its usual turns and faults. The smith is alone while the helper is waved off and no swing is up. Every job starts with the helper working.

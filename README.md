@@ -31,6 +31,8 @@ The ball on the track shows whose beat it is. Strike as it reaches YOU to hold t
 | 1 to 1.5 seconds | firm | 7 |
 | more than 1.5 seconds | light | 4 |
 
+The row under the track picks out one of those paces. While the helper is working, it's the pace of your last three blows. While the helper rests or you're alone, it's the pace that a blow struck now would set, so it eases as you wait, and the swing that you wake the helper to has that weight. While the bar is in the fire it's "slow, light", as the first swing after a reheat always is.
+
 Your own hammer moves 2. Every blow moves less as the iron cools, and nothing at 600°C.
 
 A reheat always costs five seconds on the clock, but you needn't watch them. Tab leaves the job as waiting would have, and if the deadline comes first, the job ends there. If a swing is still under way, the skip waits for it to end, which takes 0.9 seconds at most. Until then the advice says that it's skipping, the bar is in the fire, and Space does nothing.
@@ -68,6 +70,7 @@ These are proved of what the game asks to have drawn. It's only tested that each
 - YOU is lit just when Space would count: the bar is on the anvil, your hammer is up, and it's your turn or you're alone. A pause leaves it as it was, though Space does nothing then.
 - Every frame of the forge has the number of peen blows left, and "WAVED OFF" if the helper is.
 - The ball goes out evenly over each swing, and comes back evenly over one beat of your pace. Every frame of the forge that has a swing names its weight.
+- Whenever a blow would wake a resting helper, the row of paces picks out the swing that it would start, and neither of the others.
 - "Out of turn!" is there for a whole second of play after any blow out of turn, unless the job ends first. Pauses and skips don't use up that second.
 - While the bar is in the fire and a skip is waiting, the advice says so, except in a pause or behind "Out of turn!".
 - "It fits!" is there whenever the fit is 100%, warning or not, except in a pause or the fire.
@@ -86,6 +89,7 @@ These are proved of what the game asks to have drawn. It's only tested that each
 - That the pattern on the score screen can be read back whole, whatever the piece.
 - That Q pauses a job whose clock is running, does nothing for a real second after time runs out, and otherwise quits.
 - That Esc goes back to the same order, and is offered just while it works.
+- Which pace the row picks out at other times: in the fire, while you're alone or your hammer is down, and while the helper is working.
 - That striking as the ball reaches YOU holds each pace.
 - Which key does what.
 - That the game is told the real time, and that it stands still in a small or frozen terminal.

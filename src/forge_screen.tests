@@ -3,6 +3,7 @@ import ./job { Move }
 import ./order { Order, pattern }
 import ./samples { moments_of }
 import ./smith { next_move }
+import ./tempo { Pace, pace_of }
 
 fn drawn(job: Job) -> Frame {
   var frame = Frame.new((80, 24))
@@ -176,11 +177,15 @@ test "the sledge is shown with the weight that it lands with, and falls on the m
   }
 }
 
-test "the row of paces picks out the smith's, and says if the helper is waved off" {
+// The pace that a blow would set at this moment or, in the fire, as the bar comes out.
+fn pace_of_next_blow(job: Job) -> Pace { pace_of(job.helper.blows + [job.clock + job.fire_left]) }
+
+test "the row picks out a working helper's pace or else the next blow's, and shows a wave" {
   for job in moments_of(each(Order.all)) {
     runs =
       drawn(job).runs()[beat_row + 1].filter(run => run.style != faint and not run.text.is_blank())
-    pace = job.helper.pace()
+    is_working = job.helper.stance is not :resting and not job.is_in_fire()
+    pace = if is_working { job.helper.pace() } else { pace_of_next_blow(job) }
     banner: List<Text> = if job.helper.is_waved_off { [" WAVED OFF "] } else { [] }
     expect runs.map(run => run.text) == ["{pace.name}, {pace.weight}"] + banner
   }

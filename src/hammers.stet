@@ -149,6 +149,18 @@ fn ball_position(helper: Helper) -> Int {
   }
 }
 
+// A resting helper's next swing takes its pace from the blow that wakes them. No blow that follows
+// five seconds in the fire can set any pace but the slowest.
+fn pace_to_show(job: Job) -> Pace {
+  if job.is_in_fire() {
+    :slow
+  } else if job.helper.stance is :resting {
+    pace_of(job.helper.blows + [job.clock])
+  } else {
+    job.helper.pace()
+  }
+}
+
 // The helper just after a blow that's struck now. Only the claims use this.
 fn helper_after_blow(job: Job) -> Helper {
   var struck = copy job
@@ -156,7 +168,7 @@ fn helper_after_blow(job: Job) -> Helper {
   struck.helper
 }
 
-// A ball crosses from one striker to the other in each beat. Below it is the helper's pace.
+// A ball crosses from one striker to the other in each beat. Below it is the row of paces.
 pub fn draw_beat(edit frame: Frame, job: Job, row: Int) {
   // YOU is lit just when a blow would count.
   claim Frame.put(text: " YOU ") called
@@ -210,8 +222,9 @@ pub fn draw_beat(edit frame: Frame, job: Job, row: Int) {
     frame.put(sledge_column + 8, row + 1, " WAVED OFF ", Style { ..plain, reverse: true })
   }
 
+  shown = pace_to_show(job)
   for pace in Pace.all {
-    style = if pace == helper.pace() { warning_style(pace) } else { faint }
+    style = if pace == shown { warning_style(pace) } else { faint }
     frame.put(track_column - 7 + 18 * Int(pace), row + 1, "{pace.name}, {pace.weight}", style)
   }
 }
