@@ -736,6 +736,40 @@ test "alone or with the helper resting, the row picks out the pace that a blow w
   }
 }
 
+const alone_message =
+  "You're working alone. Peen with A toward the tongs, D the tip, or S sideways."
+
+// A D that does nothing is pressed at 1 second, and it's a tenth of a second later.
+fn refused_at_the_tip() -> Game {
+  var game = at_the_anvil()
+  _ = game.play([(0s, "hhhh "), (200ms, "w"), (1s, "d")])
+  expect game.wait_until(1100ms).contains("The peen can't send metal that way.")
+  game
+}
+
+test "a peen blow that works ends the reason why the last one didn't" {
+  var game = refused_at_the_tip()
+  screen = game.play([(1200ms, "a")])
+  expect advice_in(screen) == alone_message and screen.contains("Peen blows 7")
+  expect game.app.job.bar.shape.thickness[8..] == [23, 8]
+  expect advice_in(game.wait_until(1900ms)) == alone_message
+}
+
+test "the reason outlasts Space, a slide, and a peen key that finds the hammer down" {
+  var game = refused_at_the_tip()
+  _ = game.play([(1200ms, each("", " ", "l", " a"))])
+  expect game.wait_until(1900ms).contains("The peen can't send metal that way.")
+  expect advice_in(game.wait_until(2s)) == alone_message
+}
+
+test "the reason that the peen has to wait outlasts the landing, but not a peen blow" {
+  var game = waved_off()
+  _ = game.press_in_vain(750ms, "d")
+  expect game.wait_until(950ms).contains("The peen has to wait")
+  screen = game.play([(1s, "d")])
+  expect advice_in(screen) == alone_message and screen.contains("Peen blows 7")
+}
+
 type Step =
   | slide_left
   | slide_right
