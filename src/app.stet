@@ -105,6 +105,16 @@ pub fn App.make_move(edit self, move: Move) {
   claim @skipped_since_warning == old @skipped_since_warning
     or @job.last_out_of_turn_time == @job.clock
 
+  // No reason is given for a peen that has just struck. Only a peen key changes the reason, and
+  // one that's refused gives its own.
+  spec before = old self
+  claim if @job.peens_left < before.job.peens_left { @refusal() is none }
+  claim if move is :peen(aim) and not @is_paused and before.job.can_swing_hammer() {
+    if before.job.peen_refusal(aim) is some(reason) { @refusal() == reason and @refusal_left == 1s }
+  } else {
+    @last_refusal == before.last_refusal and @refusal_left == before.refusal_left
+  }
+
   if @is_paused { return }
   if move is :peen(aim) and @job.can_swing_hammer() and @job.peen_refusal(aim) is some(reason) {
     @last_refusal = reason
