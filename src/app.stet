@@ -87,7 +87,7 @@ pub fn App.start(edit self) {
   @skipped_since_warning = 0s
 }
 
-// Why a peen key did nothing, if one has in the last second of play.
+// Why a peen key did nothing, if one has in the last second of play, and none has worked since.
 pub fn App.refusal(self) -> Refusal? {
   if @refusal_left > 0s { @last_refusal } else { none }
 }
@@ -116,8 +116,8 @@ pub fn App.make_move(edit self, move: Move) {
   }
 
   if @is_paused { return }
-  if move is :peen(aim) and @job.can_swing_hammer() and @job.peen_refusal(aim) is some(reason) {
-    @last_refusal = reason
+  if move is :peen(aim) and @job.can_swing_hammer() {
+    @last_refusal = @job.peen_refusal(aim)
     @refusal_left = refusal_time
   }
 
