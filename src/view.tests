@@ -770,6 +770,23 @@ test "the reason that the peen has to wait outlasts the landing, but not a peen 
   expect advice_in(screen) == alone_message and screen.contains("Peen blows 7")
 }
 
+const warning_message = "Out of turn! You struck before the sledge had landed."
+
+test "the warning's words are the same before and after the sledge has landed" {
+  var game = at_the_anvil()
+  game.strike_at([0s, 800ms])
+  for time in [850ms, 1700ms] {
+    screen = game.wait_until(time)
+    expect advice_in(screen) == warning_message and screen.contains("Faults 1 ")
+  }
+}
+
+test "the warning's words are the same while a skip waits, and after it" {
+  var game = at_the_anvil()
+  _ = game.play([(0s, " "), (800ms, " f\t")])
+  for time in [850ms, 5800ms] { expect advice_in(game.wait_until(time)) == warning_message }
+}
+
 type Step =
   | slide_left
   | slide_right
