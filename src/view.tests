@@ -1,3 +1,5 @@
+import ./bar
+
 // A Session runs the view with no terminal.
 const left = "\x1b[D"
 const right = "\x1b[C"
@@ -908,6 +910,46 @@ test "a Tab that's heard is done or announced, and no other wait is skipped or s
       is_hidden = game.app.is_paused or screen.contains("Out of turn!")
       expect screen.contains(skip_message) == (is_asked and not is_hidden)
       expect not is_asked or screen.contains("SLEDGE: ")
+    }
+  }
+}
+
+// Whether what this advice says, or takes for granted, is so. New advice needs its own line here.
+// A peen key's reason is left out, since it's about the moment when the key was pressed.
+fn is_true_of(advice: Str, app: App) -> Bool {
+  job = app.job
+  is_swinging = job.helper.swing() is not none
+  heat = job.bar.heat[job.at]
+  meanings = [
+    ("Paused.", app.is_paused),
+    ("Out of turn! Let the sledge land", is_swinging),
+    (warning_message, job.faults > 0),
+    (skip_message, is_swinging and job.is_in_fire()),
+    ("Slide a + under the hammers.", job.helper.blows.is_empty()),
+    ("The sledge rings on the bare anvil.", job.last_impact is some(:bare_anvil)),
+    ("In the fire for", job.is_in_fire()),
+    ("The iron is black here", heat <= bar.black_heat),
+    ("The iron is dull", bar.black_heat < heat <= 750 * bar.degree),
+    (alone_message, job.helper.is_waved_off and not is_swinging),
+    ("The helper will put the sledge down", job.helper.is_waved_off and is_swinging),
+    ("The helper is resting", job.helper.stance is :resting and not job.helper.is_waved_off),
+    (job.order.brief, true),
+  ]
+
+  meanings.any(((words, is_so)) => advice.starts_with(words) and is_so)
+}
+
+test "whatever is pressed, the advice is true for as long as it's shown" (
+  steps: [(Step, Gap); 16],
+) {
+  var game = at_the_anvil()
+  _ = game.press(each("", " ", "  ", "  f\t"))
+  for (step, ms) in steps {
+    if step is :enter | :back { continue }
+    for frame in 0..=ms / 100 {
+      advice = advice_in(if frame == 0 { game.press(keys_for(step)) } else { game.wait(100ms) })
+      is_reason = game.app.refusal() is not none and advice.contains("peen")
+      expect is_reason or is_true_of(advice, game.app)
     }
   }
 }
