@@ -34,7 +34,7 @@
 - A peen key is no blow, and no fault, if the smith isn't alone, none are left, the bar is in the fire, the spot is black or down to 2 units, or there's no section on that side. If the key was pressed outside the fire and a pause, the advice gives the first of those reasons for a second of play, even before the first blow, when the clock is still. The fire, a pause, "Out of turn!" and "It fits!" hide it, and a skip or a peen blow that works ends it.
 - In a job that has had its first blow and isn't paused, Q pauses, on a frozen terminal too. For one real second after time runs out, by a skip or not, it does nothing on the score screen, and the line of keys leaves it out. That second starts as the score comes up, and no key, stall or freeze makes it longer. Everywhere else, and on a terminal that's too small, Q quits. Every pause says "Paused. Press P to go on, or Q to quit."
 - The forge always shows how many peen blows are left, and "WAVED OFF" from the wave until the call back. The sledge lies beside the anvil while the smith is alone, except that no hammer is drawn while the bar is in the fire. The line of keys offers W, the peen while the smith is alone, and Q only along with Esc.
-- "Out of turn!" stays for one second of the job's clock after the latest blow out of turn, not counting time that Tab skips. The pause message takes its place during a pause. It hides all other advice but "It fits!", which is shown beside it. "It fits!" never shows while the bar is in the fire.
+- "Out of turn!" stays for one second of the job's clock after the latest blow out of turn, not counting time that Tab skips. The pause message takes its place during a pause. It's followed by "You struck before the sledge had landed.", and hides all other advice but "It fits!", which replaces those words. "It fits!" never shows while the bar is in the fire.
 - The bar can be slid and turned at any time, even in the fire. The sledge hits whatever is under it when it lands.
 - A swing that's under way when the bar goes to the fire lands on the bare anvil. Space does nothing then, and isn't a fault.
 - In the fire, Tab skips to when the bar comes out, or to the deadline if that's sooner. It does nothing in a pause, on the anvil or on the other screens. The line of keys offers it in place of F just while the bar is in the fire.

@@ -211,7 +211,7 @@ fn advice(
   } else if job.order.fit(job.bar.shape) == 100 and not job.is_in_fire() {
     ("It fits! Press Enter before another blow spoils it.", palette.good)
   } else if is_warned {
-    ("Let the sledge land, and then strike once.", alarm)
+    ("You struck before the sledge had landed.", alarm)
   } else if refusal is some(reason) and not job.is_in_fire() {
     (explanation(reason), strong)
   } else if is_skip_wanted {

@@ -106,7 +106,7 @@ test "no part of a swing goes by unseen while the terminal is too small" {
 test "a blow out of turn is called out" {
   var game = at_the_anvil()
   screen = game.press("  ")
-  expect screen.contains("Out of turn! Let the sledge land, and then strike once.")
+  expect screen.contains("Out of turn! You struck before the sledge had landed.")
   expect screen.contains("Faults 1")
 }
 
@@ -922,7 +922,6 @@ fn is_true_of(advice: Str, app: App) -> Bool {
   heat = job.bar.heat[job.at]
   meanings = [
     ("Paused.", app.is_paused),
-    ("Out of turn! Let the sledge land", is_swinging),
     (warning_message, job.faults > 0),
     (skip_message, is_swinging and job.is_in_fire()),
     ("Slide a + under the hammers.", job.helper.blows.is_empty()),
