@@ -1,13 +1,13 @@
 # Notes
 
 ## Open questions about the spec
-- Should Tab cut short a swing that's still up when the bar has gone to the fire? The ticket has Tab skip at once, but rule 4 has every swing seen for its whole beat. The rule is kept, so the skip waits for that landing, 0.9 seconds at most. Such a swing only hits the bare anvil, so the owner may prefer to exempt it from rule 4.
+None.
 
 ## Rules that must always hold
 1. No blow makes or loses metal, and none cuts through the bar.
 2. A blow moves whole units, out of the spot that it hits and into the metal next to it. Only the peen's sideways blow sends nothing to another section. A harder blow or a hotter spot never moves less, and cold metal doesn't move.
 3. The helper takes the tempo from my recent blows, and from nothing else.
-4. I see every swing for a whole beat before it lands, and it lands when and how it was shown.
+4. I see every swing for a whole beat before it lands, even one that will hit the bare anvil, and it lands when and how it was shown.
 5. Unless I'm alone, we take turns: besides the blows that I strike alone, I get one between two of the helper's, and a blow out of turn moves nothing.
 6. The bar only gets hotter in the fire, and the clock runs while it's there.
 7. A closer fit never scores less, and a bar that I haven't worked scores nothing.

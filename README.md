@@ -4,7 +4,7 @@ A blacksmithing game for the terminal. You and a helper with a sledge strike on 
     stet build
     tmp/main
 
-It needs a terminal of at least 80 by 24, and looks best in full color. With no color at all, go by the numbers and not the picture. It's meant for a local terminal: a link that buffers output, such as ssh, can hide a swing.
+It needs a terminal of at least 80 by 24, and looks best in full color. With no color at all, go by the numbers and not the picture. It's meant for a local terminal. A slow or uneven link, such as ssh, can leave the screen behind, hide a swing, cost you faults, and turn an arrow key into a peen blow.
 
 ## How to play
 | Key | In the forge |

@@ -1,4 +1,5 @@
 # Reviews
+The owner has since decided all nine items below, and NOTES.md and README.md have the outcome.
 
 ## 2027-01-09, after "Let me skip the wait at the fire"
 No bug was found.
