@@ -1,7 +1,7 @@
 # Notes
 
 ## Open questions about the spec
-None.
+- Does rule 15 mean the row at the moment of the blow, or in the last frame that was drawn? It's taken to mean the first. Frames are 20 ms apart, or more in a stall, so a blow that comes between a change of pace and the next frame has the new pace. Going by the frame would change what the same blows do to the bar.
 
 ## Rules that must always hold
 1. No blow makes or loses metal, and none cuts through the bar.
@@ -24,7 +24,6 @@ None.
 - The clock and the cooling start at the first blow. F, W and Enter do nothing before it.
 - Before the first blow, Esc goes back to the order book, with that order selected and no score recorded. It does nothing in a pause or on the other screens. The forge's line of keys offers it in place of Enter, just while it works.
 - The pace is slow until the smith has struck three times.
-- The row of paces follows the job's clock, as a blow does, but is only drawn every 20 ms. So a blow that comes between a change of pace and the next frame has the new pace.
 - Unless the helper is waved off, a blow in the gap starts a swing at once. Without one, the helper starts it a beat after the last one landed, and rests once the smith has been still for five beats.
 - The smith may still strike during a swing that the helper started unprompted, but not in its last 150 ms.
 - W waves the helper off, or back, in the fire too. A swing that's up lands as shown, with its usual turns and faults. The smith is alone while the helper is waved off and no swing is up. Every job starts with the helper working.

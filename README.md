@@ -83,7 +83,7 @@ These are proved of what the game asks to have drawn. It's only tested that each
 - That the picture's colors keep their meanings with 16, 256 or all colors.
 - That the advice is true for as long as it's shown, in short runs of random keys. That leaves out why a peen key did nothing.
 - That the warning goes when its second is up, and gives way to the pause message.
-- That the advice says why a peen key did nothing, and for just a second of play. The reason is proved to be true when you press the key, and to end with a peen blow that works. No other move ends it, even if it stops being true.
+- That the advice says why a peen key did nothing, and for just a second of play. The reason is proved to be true when you press the key, and to end with a peen blow that works. Short of that or a skip, it stays up even if it stops being true.
 - That a wait is skipped, or said to be, only if you ask, and that a skip which was waiting for a swing happens as soon as that has landed.
 - That the handles and sparks leave no black where the metal is.
 - That the sledge is put down, and what the line of keys offers.
