@@ -952,3 +952,107 @@ test "whatever is pressed, the advice is true for as long as it's shown" (
     }
   }
 }
+
+const opening_message = "Slide a + under the hammers. The clock starts at your first blow."
+
+const working_alone_reason =
+  "The peen is for working alone. Once you've struck, W waves the helper off."
+
+test "the peen's reason runs out behind the warning, and a small terminal uses up neither" {
+  var game = at_the_anvil()
+  _ = game.play([(0s, " "), (300ms, " "), (800ms, "d")])
+  if each(false, true) {
+    game.session.resize((79, 24))
+    _ = game.wait(3s)
+    game.session.resize((80, 24))
+  }
+
+  expect advice_in(game.wait_until(1290ms)) == warning_message
+  for time in [1300ms, 1790ms] {
+    expect advice_in(game.wait_until(time)) == working_alone_reason
+  }
+
+  expect advice_in(game.wait_until(1800ms)) == "Draw the tip down to a wide, thin edge."
+}
+
+test "no fault, warning, reason or waiting skip reaches the next job" {
+  (keys, title) = each(("r", "Chisel"), ("n\r", "Spoon"))
+  var game = at_the_anvil()
+  screen = game.play([(0s, " "), (300ms, " df\t\r{keys}")])
+  expect line_with(screen, title).contains("Faults 0") and advice_in(screen) == opening_message
+  expect advice_in(game.press(" f")) == "In the fire for 5s. Choose where to strike next."
+  expect advice_in(game.wait_until(2s)) == "In the fire for 3s. Choose where to strike next."
+}
+
+test "a skip in one job doesn't lengthen the warning in the next" {
+  var game = at_the_anvil()
+  _ = game.play([(0s, " "), (800ms, " f\t")])
+  _ = game.wait(100ms)
+  expect advice_in(game.wait_until(5900ms)) == warning_message
+  _ = game.press("\rr  ")
+  expect advice_in(game.wait_until(990ms)) == warning_message
+  expect not game.wait_until(1s).contains("Out of turn!")
+}
+
+test "the peen's reason doesn't outlast a visit to the order book" {
+  var game = at_the_anvil()
+  expect advice_in(game.press("d")) == working_alone_reason
+  _ = game.press(escape)
+  expect advice_in(game.press("\r")) == opening_message
+}
+
+test "if the smith stops, the helper rests, the iron goes dull and then black, and time runs short" {
+  var game = at_the_anvil()
+  _ = game.press(" ")
+  for (time, advice, heat) in [
+    (5400ms, "The helper is resting, and waits for your blow.", ""),
+    (14190ms, "The iron is dull, and moves very little. F reheats it.", "Heat 750°C"),
+    (20770ms, "The iron is black here, and won't move. Press F to reheat it.", "Heat 600°C"),
+  ] {
+    expect advice_in(game.wait_until(time - 10ms)) != advice
+    screen = game.wait_until(time)
+    expect advice_in(screen) == advice and screen.contains(heat)
+  }
+
+  for (time, red) in [(74990ms, ""), (75s, "Time 0:15")] {
+    _ = game.wait_until(time)
+    runs = game.frame().runs()[0].filter(run => run.style == palette.alarm)
+    expect runs.map(run => run.text).join("") == red
+  }
+}
+
+test "the bare anvil is news for one second" {
+  var game = at_the_anvil()
+  _ = game.play([(0s, " "), (100ms, "f")])
+  expect advice_in(game.wait_until(890ms)) == "In the fire for 5s. Choose where to strike next."
+  for time in [900ms, 1890ms] {
+    expect advice_in(game.wait_until(time)) == "The sledge rings on the bare anvil."
+  }
+
+  expect advice_in(game.wait_until(1900ms)) == "In the fire for 4s. Choose where to strike next."
+}
+
+test "the second after time runs out goes by while the terminal is too small" {
+  var game = out_of_time()
+  game.session.resize((79, 24))
+  _ = game.wait(1200ms)
+  game.session.resize((80, 24))
+  screen = game.screen()
+  expect line_with(screen, "Score") == "Score 80" and keys_in(screen).ends_with("Q quit")
+  _ = game.press("q")
+  expect game.session.has_quit()
+}
+
+test "a large terminal has the game in its middle, the book wraps, and Alt keys do nothing" {
+  var game = Game.new((101, 31))
+  expect game.screen().lines()[3].find_bytes("STRIKE IN YOUR TURN") == 11
+  for title in ["Spoon", "Hook", "Chisel"] {
+    _ = game.press("\x1b[B")
+    expect ui.highlighted_text(game.frame()).contains(title)
+  }
+
+  screen = game.press("\r")
+  before = game.app
+  for key in ["q", " "] { expect game.press(escape + key) == screen }
+  expect game.app == before and not game.session.has_quit()
+}
