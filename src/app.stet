@@ -1,5 +1,6 @@
 // The game's state, and how it follows the real clock. This module knows nothing about drawing.
-import ./job { Job, Move, Refusal }
+import ./advice { Advice, Notices }
+import ./job { Job, Move }
 import ./order { Order }
 import ./score { score_of }
 import ./ticks { tick }
@@ -8,14 +9,12 @@ import ./ticks { tick }
 // could go by between two frames.
 const longest_step = 100ms
 
-// How long the player is told why a peen key did nothing.
-const refusal_time = 1s
-
 // For this much real time after the deadline, a Q is taken to be a pause that came too late.
 const late_pause_time = 1s
 
 pub type App {
   pub readonly job: Job,  // In the order book, this is a new job for the order that's selected.
+  pub readonly notices: Notices = Notices.new(),
   pub readonly is_paused: Bool = false,
   pub readonly best_scores: Map<Order, Int> = Map(),
   pub readonly is_skip_wanted: Bool = false,  // whether the rest of this wait is to be skipped
@@ -25,16 +24,8 @@ pub type App {
   // These are exact real times, which go on while the game stands still.
   real_time: Duration = 0s,
   last_open_time: Duration = 0s,  // the latest at which the job had yet to end
-
-  // This is timed here and not by the job's clock, which stands still until the first blow.
-  last_refusal: Refusal? = none,
-  refusal_left: Duration = 0s,
-
-  // Time that's skipped doesn't count toward the second for which "Out of turn!" is shown.
-  pub readonly skipped_since_warning: Duration = 0s,
 }
   claim @played_to >= 0s
-  claim 0s <= @skipped_since_warning <= @job.clock
 
 pub fn App.new() -> App { App { job: Job.new(:chisel) } }
 
@@ -53,9 +44,8 @@ pub fn App.screen(self) -> Screen {
 
 // Opens the order book, with the selection moved on by this many orders.
 pub fn App.choose(edit self, step: Int) {
-  @job = Job.new(Order.all[(Int(@job.order) + step).floor_mod(Order.all.size)])
+  @lay_out_job(Order.all[(Int(@job.order) + step).floor_mod(Order.all.size)])
   @is_choosing = true
-  @skipped_since_warning = 0s
 }
 
 // Whether the order that has been taken can still be put back in the book.
@@ -80,16 +70,21 @@ pub fn App.has_time_just_run_out(self) -> Bool {
 
 // Takes a new bar to the anvil.
 pub fn App.start(edit self) {
-  @job = Job.new(@job.order)
+  @lay_out_job(@job.order)
   @is_choosing = false
-  @is_skip_wanted = false
-  @last_refusal = none
-  @skipped_since_warning = 0s
 }
 
-// Why a peen key did nothing, if one has in the last second of play, and none has worked since.
-pub fn App.refusal(self) -> Refusal? {
-  if @refusal_left > 0s { @last_refusal } else { none }
+// Nothing that was said or asked for in one job reaches the next.
+fn App.lay_out_job(edit self, order: Order) {
+  @job = Job.new(order)
+  @notices = Notices.new()
+  @is_skip_wanted = false
+}
+
+pub fn App.advice(self) -> Advice {
+  claim result == @notices.advice(@job, is_paused: @is_paused, is_skip_wanted: @is_skip_wanted)
+
+  @notices.advice(@job, @is_paused, @is_skip_wanted)
 }
 
 pub fn App.toggle_pause(edit self) { @is_paused = not @is_paused }
@@ -101,28 +96,19 @@ pub fn App.make_move(edit self, move: Move) {
   claim Job.advance never called and Job.new never called
   claim @is_paused == old @is_paused and @played_to == old @played_to
 
-  // Only a new blow out of turn starts the warning's second again.
-  claim @skipped_since_warning == old @skipped_since_warning
-    or @job.last_out_of_turn_time == @job.clock
-
-  // No reason is given for a peen that has just struck. Only a peen key changes the reason, and
-  // one that's refused gives its own.
+  // So do the notices, and no reason is given for a peen that has just struck.
   spec before = old self
-  claim if @job.peens_left < before.job.peens_left { @refusal() is none }
-  claim if move is :peen(aim) and not @is_paused and before.job.can_swing_hammer() {
-    if before.job.peen_refusal(aim) is some(reason) { @refusal() == reason and @refusal_left == 1s }
+  claim if @is_paused {
+    @notices == before.notices
   } else {
-    @last_refusal == before.last_refusal and @refusal_left == before.refusal_left
+    @notices.is_move_after(before.notices, before.job, move)
   }
+
+  claim if @job.peens_left < before.job.peens_left { @notices.reason is none }
 
   if @is_paused { return }
-  if move is :peen(aim) and @job.can_swing_hammer() {
-    @last_refusal = @job.peen_refusal(aim)
-    @refusal_left = refusal_time
-  }
-
+  @notices.see_move(@job, move)
   @job.make_move(move)
-  if @job.last_out_of_turn_time == @job.clock { @skipped_since_warning = 0s }
   @keep_best_score()
 }
 
@@ -133,7 +119,6 @@ pub fn App.catch_up(edit self, now: Duration) {
   // Only time passes, and none in a pause.
   claim Job.make_move never called and Job.new never called
   claim @is_paused == old @is_paused and (not @is_paused or @job == old @job)
-  claim @skipped_since_warning == old @skipped_since_warning
   claim @has_noted_time(old self, now)
 
   // A job keeps to real time, in the fire or out of it, and only loses what a stall took past 0.1s.
@@ -143,17 +128,21 @@ pub fn App.catch_up(edit self, now: Duration) {
     @job.clock == old @job.clock + (@played_to - from) or @job.clock == @job.order.time_allowed
   }
 
+  // The notices keep to the same time, and a pause uses up none of theirs.
+  claim @notices.is_time_after(old @notices, if @is_paused { 0s } else { @played_to - from })
+
   @note_time(now)
   @played_to = max(@played_to, now - longest_step)
   ticks = (now - @played_to) / tick
   for done in 0..ticks {
     invariant @played_to == from + tick * done
     invariant @job.order == (old @job).order and @job.clock <= old @job.clock + tick * done
+    invariant @notices.is_time_after(old @notices, if @is_paused { 0s } else { tick * done })
 
     @played_to += tick
     if not @is_paused {
       @job.advance()
-      if @refusal_left > 0s { @refusal_left -= tick }
+      @notices.advance()
     }
   }
 
@@ -171,7 +160,7 @@ spec fn App.has_skipped_from(self, before: App) -> Bool {
     and @played_to == before.played_to
     and @real_time == before.real_time
     and @last_open_time == before.last_open_time
-    and @job.clock - @skipped_since_warning == before.job.clock - before.skipped_since_warning
+    and @notices.warning_left == before.notices.warning_left
 }
 
 // Skips the rest of the wait at the fire, as soon as no swing is up.
@@ -202,16 +191,14 @@ pub fn App.skip_fire_if_due(edit self) {
 
   if not @is_skip_wanted or @is_paused or @job.helper.swing() is not none { return }
   @is_skip_wanted = false
-  from = @job.clock
   @job.wait_out_fire()
-  @skipped_since_warning += @job.clock - from
-  @last_refusal = none  // Its second would have run out in the fire.
+  @notices.see_skip()
   @keep_best_score()
 }
 
 // Lets real time go by without the job, which won't make up for it later.
 pub fn App.skip_to(edit self, now: Duration) {
-  claim @job == old @job and @played_to >= now
+  claim @job == old @job and @notices == old @notices and @played_to >= now
   claim @has_noted_time(old self, now)
 
   @note_time(now)

@@ -1,8 +1,9 @@
 // The screen on which a job is forged. The hammers stay in the middle, and the bar slides.
 import extra/tui { Frame, Style }
-import ./bar { Face, Heat, black_heat, degree }
+import ./advice { Advice, Tone, warning }
+import ./bar { Face, Heat, degree }
 import ./hammers
-import ./job { Job, Refusal }
+import ./job { Job }
 import ./palette { alarm, faint, ink, plain, strong }
 import ./picture { Backdrop, Picture, section_columns }
 
@@ -16,8 +17,6 @@ const above_row = 13
 const beat_row = 20
 const advice_row = 22
 
-const warning = "Out of turn!"
-
 const anvil = ["▝▀▀▀▀▀▜██████████▛▀▘", "     ▗▄▟████████▙▄▖"]
 
 const flames = [
@@ -25,25 +24,10 @@ const flames = [
   " ▴▲ ▴▲ ▴▲▴ ▲▴ ▴ ▲▴▲ ▴▲▴▲ ▴ ▴▲ ▲▴▲ ▴ ▲▴ ▲",
 ]
 
-// `refusal` is why a peen key has just done nothing. `skipped` is how much of the job's clock has
-// been skipped since the latest blow out of turn.
-pub fn draw(
-  edit frame: Frame,
-  job: Job,
-  is_paused: Bool,
-  refusal: Refusal? = none,
-  skipped: Duration = 0s,
-  is_skip_wanted: Bool = false,
-) {
+pub fn draw(edit frame: Frame, job: Job, advice: Advice) {
   // The header, the beat and the advice are in every frame, even in the fire or a pause.
   claim draw_header(job: job) called and hammers.draw_beat(job: job) called
-  claim draw_advice(
-    job: job,
-    is_paused: is_paused,
-    refusal: refusal,
-    skipped: skipped,
-    is_skip_wanted: is_skip_wanted,
-  ) called
+  claim draw_advice(advice: advice) called
   claim Frame.put(text: "Peen blows {job.peens_left}") called
 
   // The picture under the hammers is of the face that they'll hit, and the lower one of the other.
@@ -81,7 +65,7 @@ pub fn draw(
 
   hammers.draw_beat(edit frame, job, beat_row)
   frame.put(1, beat_row, "Peen blows {job.peens_left}", plain)
-  draw_advice(edit frame, job, is_paused, refusal, skipped, is_skip_wanted)
+  draw_advice(edit frame, advice)
 }
 
 table measure(face: Face) -> Str {
@@ -146,102 +130,22 @@ fn draw_tongs(edit frame: Frame, left: Int) {
   frame.put(left - 12, bar_floor, "━━━━━━━━┻━━━", faint)
 }
 
-fn draw_advice(
-  edit frame: Frame,
-  job: Job,
-  is_paused: Bool,
-  refusal: Refusal?,
-  skipped: Duration,
-  is_skip_wanted: Bool,
-) {
-  // Only a pause hides the warning in the second of play after a blow out of turn.
-  claim if not is_paused
-      and job.last_out_of_turn_time is some(time)
-      and job.clock < time + skipped + 1s {
-    Frame.put(text: "Out of turn!") called
-  }
+fn draw_advice(edit frame: Frame, advice: Advice) {
+  claim if advice.is_warned { Frame.put(text: "Out of turn!") called }
+  claim Frame.put(text: advice.text, style: style_of(advice.tone)) called
 
-  // Only a pause or the fire hides that the piece fits.
-  claim if not is_paused
-      and job.is_running()
-      and job.fire_left == 0s
-      and job.order.fit(job.bar.shape) == 100 {
-    Frame.put(text: "It fits! Press Enter before another blow spoils it.") called
-  }
-
-  spec is_warning_over = job.last_out_of_turn_time is none
-    or (job.last_out_of_turn_time is some(time) and job.clock >= time + skipped + 1s)
-
-  // Only those two, a pause or the fire hide why the peen did nothing.
-  claim if refusal is some(reason)
-      and not is_paused
-      and job.fire_left == 0s
-      and job.order.fit(job.bar.shape) < 100
-      and is_warning_over {
-    Frame.put(text: explanation(reason)) called
-  }
-
-  // Only a pause or the warning hides that a skip is waiting.
-  claim if is_skip_wanted and job.fire_left > 0s and not is_paused and is_warning_over {
-    Frame.put(text: "Skipping as soon as the sledge has landed.") called
-  }
-
-  is_warned =
-    not is_paused and job.last_out_of_turn_time is some(time) and job.clock < time + skipped + 1s
-  if is_warned { frame.put(1, advice_row, warning, alarm) }
-  (text, style) = advice(job, is_paused, is_warned, refusal, is_skip_wanted)
-  frame.put(if is_warned { warning.size + 2 } else { 1 }, advice_row, text, style)
+  if advice.is_warned { frame.put(1, advice_row, warning, alarm) }
+  column = if advice.is_warned { warning.size + 2 } else { 1 }
+  frame.put(column, advice_row, advice.text, style_of(advice.tone))
 }
 
-// If `is_warned`, this follows the warning on its line.
-fn advice(
-  job: Job,
-  is_paused: Bool,
-  is_warned: Bool,
-  refusal: Refusal?,
-  is_skip_wanted: Bool,
-) -> (Text, Style) {
-  // The only good news is that it fits.
-  claim if result.1 == palette.good { job.order.fit(job.bar.shape) == 100 }
-
-  heat = job.bar.heat[job.at]
-  news = if job.clock - job.last_impact_time < 1s { job.last_impact } else { none }
-  if is_paused {
-    ("Paused. Press P to go on, or Q to quit.", strong)
-  } else if job.order.fit(job.bar.shape) == 100 and not job.is_in_fire() {
-    ("It fits! Press Enter before another blow spoils it.", palette.good)
-  } else if is_warned {
-    ("You struck before the sledge had landed.", alarm)
-  } else if refusal is some(reason) and not job.is_in_fire() {
-    (explanation(reason), strong)
-  } else if is_skip_wanted {
-    ("Skipping as soon as the sledge has landed.", strong)
-  } else if not job.has_begun() {
-    ("Slide a + under the hammers. The clock starts at your first blow.", plain)
-  } else if news is some(:bare_anvil) {
-    ("The sledge rings on the bare anvil.", strong)
-  } else if job.is_in_fire() {
-    ("In the fire for {job.fire_left.round_up(1s)}. Choose where to strike next.", strong)
-  } else if heat <= black_heat {
-    ("The iron is black here, and won't move. Press F to reheat it.", alarm)
-  } else if heat <= 750 * degree {
-    ("The iron is dull, and moves very little. F reheats it.", strong)
-  } else if job.helper.is_smith_alone() {
-    ("You're working alone. Peen with A toward the tongs, D the tip, or S sideways.", plain)
-  } else if job.helper.is_waved_off {
-    ("The helper will put the sledge down once it has landed.", plain)
-  } else if job.helper.stance is :resting {
-    ("The helper is resting, and waits for your blow.", plain)
-  } else {
-    (job.order.brief, faint)
-  }
+table style_of(tone: Tone) -> Style {
+  :quiet  => faint
+  :plain  => plain
+  :strong => strong
+  :good   => palette.good
+  :alarm  => alarm
 }
 
-table explanation(refusal: Refusal) -> Str {
-  :helper_working => "The peen is for working alone. Once you've struck, W waves the helper off."
-  :sledge_up      => "The peen has to wait until the sledge has landed, and you're alone."
-  :none_left      => "No peen blows are left. The iron won't take more scars."
-  :black          => "The peen can't move black iron. Press F to reheat it."
-  :too_thin       => "The peen can't take more from this spot, which is down to 2 units."
-  :no_section     => "The peen can't send metal that way. There's no section on that side."
-}
+// Only good news looks like it.
+claim every tone: Tone { (style_of(tone) == palette.good) == (tone is :good) }

@@ -1,19 +1,9 @@
-import ./bar { Section, section_count }
+import ./bar { Section, black_heat, section_count }
+import ./frames { drawn, words_in }
 import ./job { Move }
 import ./order { Order, pattern }
 import ./samples { moments_of }
-import ./smith { next_move }
 import ./tempo { Pace, pace_of }
-
-fn drawn(job: Job) -> Frame {
-  var frame = Frame.new((80, 24))
-  draw(edit frame, job, is_paused: false)
-  frame
-}
-
-fn words_in(frame: Frame, row: Int) -> List<Text> {
-  frame.text().lines()[row].words().map(word => "{word}")
-}
 
 fn degrees_in_header(job: Job) -> Int {
   words_in(drawn(job), 0)[4].trim_suffix("°C").to_int() else panic("no heat in the header")
@@ -208,82 +198,6 @@ test "the advice calls the iron black just where it won't move" {
   }
 }
 
-// A chisel whose fit has just been brought to 100% by the smith's own blow, and not by the sledge.
-fn fitted_by_hand() -> Job {
-  for ticks_per_key in 16..=25 {
-    var job = Job.new(:chisel)
-    while not job.is_over() and job.order.fit(job.bar.shape) < 100 {
-      if next_move(job, :steady, reheats: true) is some(move) { job.make_move(move) }
-      if job.order.fit(job.bar.shape) == 100 { return job }
-      for _ in 0..ticks_per_key { job.advance() }
-    }
-  }
-
-  panic("no smith made it fit with a blow of their own")
-}
-
-test "the warning doesn't hide that the piece fits" {
-  var job = fitted_by_hand()
-  for _ in 0..10 { job.advance() }
-  job.make_move(:strike)
-  expect job.helper.swing() is not none
-  expect words_in(drawn(job), advice_row).join(" ")
-    == "Out of turn! It fits! Press Enter before another blow spoils it."
-}
-
-test "why the peen did nothing gives way to just the warning, the fit, a pause and the fire" {
-  reason = each(Refusal.all)
-  for job in moments_of(:chisel).filter(job => job.clock < 60s) + [fitted] {
-    for is_paused in [false, true] {
-      var frame = Frame.new((80, 24))
-      draw(edit frame, job, is_paused, reason)
-      line = words_in(frame, advice_row).join(" ")
-      usual = words_in(drawn(job), advice_row).join(" ")
-      if is_paused {
-        expect line.starts_with("Paused")
-      } else if usual.contains("Out of turn!") or usual.contains("It fits!") or job.is_in_fire() {
-        expect line == usual
-      } else {
-        expect line == explanation(reason)
-      }
-    }
-  }
-}
-
-// A move, and how many ticks go by after it. The longest wait just outlasts a warning.
-type Ticks = Int where 0 <= it <= 101
-type Steps = List<(Move, Ticks)> where it.size <= 12
-
-const fitted = fitted_by_hand()
-
-// The job's time can't run out during the steps.
-expect fitted.time_left() > 13s
-
-test "the warning lasts a second whatever follows, and only a pause hides it or the fit" (
-  steps: Steps,
-) {
-  var job = each(fitted, Job.new(:chisel)), warned_until = 0s
-  for (move, ticks) in steps {
-    blows = job.helper.blows.size
-    if move is not :hand_in { job.make_move(move) }
-    is_unheard = move is :strike and not job.is_in_fire() and job.helper.blows.size == blows
-    if is_unheard and job.helper.swing() is not none { warned_until = job.clock + 1s }
-
-    for wait in [0, ticks] {
-      for _ in 0..wait { job.advance() }
-      for is_paused in [false, true] {
-        var frame = Frame.new((80, 24))
-        draw(edit frame, job, is_paused)
-        screen = frame.text()
-        fits = job.order.fit(job.bar.shape) == 100 and not job.is_in_fire()
-        expect screen.contains("Out of turn!") == (job.clock < warned_until and not is_paused)
-        expect screen.contains("It fits!") == (fits and not is_paused)
-        expect screen.contains("Paused") == is_paused
-      }
-    }
-  }
-}
-
 fn move_to(edit job: Job, at: Section, face: Face) {
   if job.face != face { job.make_move(:turn) }
   while job.at != at {
@@ -313,9 +227,7 @@ test "a heap that's too tall to draw is still counted, and no blow on it covers 
   move_to(edit job, 9, :flat)
   while not job.is_over() {
     if job.can_strike() { job.make_move(:strike) }
-    var frame = Frame.new((80, 24))
-    draw(edit frame, job, is_paused: false)
-    screen = frame.text()
+    screen = drawn(job).text()
     rows = screen.lines()
     expect rows[0].words().count() == 9 and rows[0].contains("°C")
     expect rows[anvil_row].trim().ends_with("{job.bar.shape.thickness[9] - 35}")

@@ -33,7 +33,6 @@ pub type Job {
   pub readonly is_handed_in: Bool = false,
   pub readonly last_impact: Impact? = none,
   pub readonly last_impact_time: Duration = 0s,
-  pub readonly last_out_of_turn_time: Duration? = none,
   pub readonly hammer_up_time: Duration = 0s,  // when the smith can next strike
   pub readonly peens_left: Size = peen_blows,
 }
@@ -57,7 +56,6 @@ pub fn Job.new(order: Order) -> Job {
   claim result.bar.heat.all(heat => heat == bar.fire_heat) and result.fire_left == 0s
   claim result.helper.blows.is_empty() and result.helper.stance is :resting
   claim result.clock == 0s and result.faults == 0 and not result.is_handed_in
-  claim result.last_out_of_turn_time is none
   claim not result.helper.is_waved_off and result.hammer_up_time == 0s and result.peens_left == 8
 
   Job { order, bar: Bar.new(), helper: Helper.new() }
@@ -84,6 +82,15 @@ pub fn Job.can_strike(self) -> Bool {
   claim result == (@is_ready() and (@is_alone() or @helper.is_smiths_turn()))
 
   not @is_over() and @can_swing_hammer() and @helper.is_smiths_turn()
+}
+
+pub spec fn Job.is_struck_out_of_turn_by(self, move: Move) -> Bool {
+  move is :strike and @is_ready() and not @helper.is_smiths_turn()
+}
+
+// Whether Space would be a blow out of turn.
+pub fn Job.is_out_of_turn(self) -> Bool {
+  not @is_over() and @can_swing_hammer() and not @helper.is_smiths_turn()
 }
 
 // How many units Space would take from the spot under the hammers.
@@ -189,7 +196,7 @@ pub fn Job.make_move(edit self, move: Move) {
 
   // A fault is a swing's first blow on the anvil that's out of turn, and nothing else is.
   spec is_swung = move is :strike and before.is_ready()
-  spec is_out_of_turn = is_swung and not before.helper.is_smiths_turn()
+  spec is_out_of_turn = before.is_struck_out_of_turn_by(move)
   claim @faults
     == before.faults + if is_out_of_turn and not before.is_swing_faulted { 1 } else { 0 }
   claim @is_swing_faulted == (before.is_swing_faulted or is_out_of_turn)
@@ -198,10 +205,6 @@ pub fn Job.make_move(edit self, move: Move) {
   } else {
     @last_impact == before.last_impact and @last_impact_time == before.last_impact_time
   }
-
-  // Each blow out of turn is remembered, fault or not, until there's another.
-  claim @last_out_of_turn_time
-    == if is_out_of_turn { some(@clock) } else { before.last_out_of_turn_time }
 
   // The bar goes to the fire only when the smith puts it there, and nothing takes it out early.
   spec is_put_in_fire = move is :reheat and before.is_running() and before.is_on_anvil()
@@ -240,7 +243,6 @@ fn Job.strike(edit self) {
   } else {
     if not @is_swing_faulted { @faults += 1 }
     @is_swing_faulted = true
-    @last_out_of_turn_time = @clock
     @record(:out_of_turn)
   }
 }
@@ -269,7 +271,6 @@ pub fn Job.advance(edit self) {
 
   // Time makes none of the smith's moves.
   claim @helper.blows == before.helper.blows and @faults == before.faults
-  claim @last_out_of_turn_time == before.last_out_of_turn_time
   claim @at == before.at and @face == before.face
   claim @is_handed_in == before.is_handed_in and @order == before.order
   claim @hammer_up_time == before.hammer_up_time and @peens_left == before.peens_left
@@ -376,7 +377,7 @@ pub fn Job.wait_out_fire(edit self) {
   // It's never a blow or a fault, and the bar lies as it was left.
   claim @bar.shape == before.bar.shape and @at == before.at and @face == before.face
   claim @helper.blows == before.helper.blows and @peens_left == before.peens_left
-  claim @faults == before.faults and @last_out_of_turn_time == before.last_out_of_turn_time
+  claim @faults == before.faults
 
   ticks = @fire_left / tick
   for done in 0..ticks {

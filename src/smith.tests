@@ -31,3 +31,17 @@ pub fn next_move(job: Job, pace: Pace, reheats: Bool) -> Move? {
   if at < job.at { return :slide_right }
   if face != job.face { :turn } else { none }
 }
+
+// A chisel whose fit has just been brought to 100% by the smith's own blow, and not by the sledge.
+pub fn fitted_by_hand() -> Job {
+  for ticks_per_key in 16..=25 {
+    var job = Job.new(:chisel)
+    while not job.is_over() and job.order.fit(job.bar.shape) < 100 {
+      if next_move(job, :steady, reheats: true) is some(move) { job.make_move(move) }
+      if job.order.fit(job.bar.shape) == 100 { return job }
+      for _ in 0..ticks_per_key { job.advance() }
+    }
+  }
+
+  panic("no smith made it fit with a blow of their own")
+}

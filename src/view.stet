@@ -126,28 +126,14 @@ fn press(edit app: App, key: Key, is_seen: Bool) {
 }
 
 fn draw(edit frame: Frame, app: App) {
-  claim if app.screen() is :forge {
-    forge_screen.draw(
-      job: app.job,
-      skipped: app.skipped_since_warning,
-      is_skip_wanted: app.is_skip_wanted,
-    ) called
-  }
-
+  claim if app.screen() is :forge { forge_screen.draw(job: app.job, advice: app.advice()) called }
   claim if app.screen() is :score { score_screen.draw(job: app.job) called }
 
   var stage = Frame.new((stage_columns, stage_rows))
   darken(edit stage)
   match app.screen() {
     :orders => order_screen.draw(edit stage, app)
-    :forge => forge_screen.draw(
-      edit stage,
-      app.job,
-      app.is_paused,
-      app.refusal(),
-      app.skipped_since_warning,
-      app.is_skip_wanted,
-    )
+    :forge => forge_screen.draw(edit stage, app.job, app.advice())
     :score => score_screen.draw(edit stage, app.job)
   }
 

@@ -843,7 +843,7 @@ test "Esc is offered, and does anything, just in an unpaused forge before a blow
     screen = if step is :wait { game.wait(400ms) } else { game.press(keys_for(step)) }
     is_in_forge = screen.contains("Space strike") and not screen.contains("Paused")
     is_possible = is_in_forge and game.app.job.helper.blows.is_empty()
-    if game.app.refusal() is none {
+    if game.app.notices.reason is none {
       expect screen.contains("The clock starts at your first blow") == is_possible
     }
 
@@ -947,7 +947,7 @@ test "whatever is pressed, the advice is true for as long as it's shown" (
     if step is :enter | :back { continue }
     for frame in 0..=ms / 100 {
       advice = advice_in(if frame == 0 { game.press(keys_for(step)) } else { game.wait(100ms) })
-      is_reason = game.app.refusal() is not none and advice.contains("peen")
+      is_reason = game.app.notices.reason is not none and advice.contains("peen")
       expect is_reason or is_true_of(advice, game.app)
     }
   }
