@@ -12,7 +12,7 @@ import ./score_screen
 const stage_columns = 80
 const stage_rows = 24
 
-const frame_time = 20ms
+pub const frame_time = 20ms
 
 table move_for(key: Key) -> Move? {
   :left or :char('h')                      => :slide_left

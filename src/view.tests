@@ -1,43 +1,8 @@
 import ./bar
-
-// A Session runs the view with no terminal.
-const left = "\x1b[D"
-const right = "\x1b[C"
-const up = "\x1b[A"
-const escape = "\x1b"
-
-type Game { app: App, session: ui.Session, is_frozen: Bool = false }
-
-fn Game.new(size: (Int, Int) = (80, 24)) -> Game {
-  Game { app: App.new(), session: ui.Session.new(size) }
-}
-
-fn Game.frame(edit self) -> Frame {
-  @session.render((edit provider) => with ui.View = edit provider { show(edit @app, @is_frozen) })
-}
-
-fn Game.screen(edit self) -> Text { @frame().text() }
-
-// These return the screen as it is afterward.
-fn Game.press(edit self, keys: Str) -> Text {
-  @session.send_keys(keys)
-  @screen()
-}
-
-fn Game.wait(edit self, time: Duration) -> Text {
-  for _ in 0..time / 100ms {
-    @session.advance(100ms)
-    _ = @screen()
-  }
-
-  @screen()
-}
-
-fn at_the_anvil() -> Game {
-  var game = Game.new()
-  _ = game.screen()
-  _ = game.press("\r")
-  game
+import ./play/game {
+  Game, Gap, Step, advice_in, alone_message, at_the_anvil, down, escape, idle_key, keys_for,
+  keys_in, left, line_with, opening_message, pause_message, right, skip_message, up,
+  warning_message, waved_off, working_alone_reason,
 }
 
 test "the arrows slide and turn the bar, and so do h, j, k and l in either case" {
@@ -110,48 +75,29 @@ test "a blow out of turn is called out" {
   expect screen.contains("Faults 1")
 }
 
-// Plays on until the job's clock reads `time`. That may be between two frames, so it presses a key
-// that does nothing but bring the clock up to date.
-fn Game.wait_until(edit self, time: Duration) -> Text {
-  while @app.job.clock < time {
-    @session.advance(min(time - @app.job.clock, frame_time))
-    _ = @press("x")
-  }
-
-  expect @app.job.clock == time
-  @screen()
-}
-
-fn Game.strike_at(edit self, times: [Duration]) {
-  for time in times {
-    _ = @wait_until(time)
-    _ = @press(" ")
-  }
-}
-
 test "a flurry of blows in one swing is one fault, and the next swing can have its own" {
   var game = at_the_anvil()
-  game.strike_at([0s])
+  _ = game.play([(0s, " ")])
   shape = game.app.job.bar.shape
-  game.strike_at([200ms, 400ms, 600ms])
+  _ = game.play([(200ms, " "), (400ms, " "), (600ms, " ")])
   expect game.wait_until(890ms).contains("Faults 1 ") and game.app.job.bar.shape == shape
   _ = game.wait_until(900ms)
   expect game.app.job.last_impact == :sledge(:slow, 4)
 
-  game.strike_at([1s, 1200ms])
+  _ = game.play([(1s, " "), (1200ms, " ")])
   expect game.screen().contains("Faults 2 ") and game.app.job.helper.blows == [0s, 1s]
 }
 
 test "holding Space for two seconds is a fault in each of three swings" {
   var game = at_the_anvil()
-  for ms in 0..2000 by 30 { game.strike_at([Duration.from_ms(ms)]) }
+  for ms in 0..2000 by 30 { _ = game.play([(Duration.from_ms(ms), " ")]) }
   expect game.app.job.helper.blows == [0s, 900ms, 1800ms]
   expect game.app.job.faults == 3
 }
 
 test "blows that were typed during a stall are judged like any others" {
   var game = at_the_anvil()
-  game.strike_at([0s])
+  _ = game.play([(0s, " ")])
   game.session.advance(3s)
   expect game.press("   ").contains("Out of turn!") and not game.app.is_paused
   expect game.app.job.clock == 100ms and game.app.job.faults == 1
@@ -159,10 +105,10 @@ test "blows that were typed during a stall are judged like any others" {
 
 test "the warning stays for a second after the latest blow that's too late, though the sledge lands" {
   var game = at_the_anvil()
-  game.strike_at([0s])
+  _ = game.play([(0s, " ")])
   _ = game.wait_until(2590ms)
   shape = game.app.job.bar.shape
-  game.strike_at([2600ms, 2650ms])
+  _ = game.play([(2600ms, " "), (2650ms, " ")])
   expect game.app.job.bar.shape == shape and game.app.job.faults == 1
   for time in [3600ms, 3640ms] { expect game.wait_until(time).contains("Out of turn!") }
   for time in [3650ms, 3700ms] { expect not game.wait_until(time).contains("Out of turn!") }
@@ -170,9 +116,9 @@ test "the warning stays for a second after the latest blow that's too late, thou
 
 test "the warning outlasts a landing and a good blow, and a pause takes none of its second" {
   var game = at_the_anvil()
-  game.strike_at([0s, 800ms])
+  _ = game.play([(0s, " "), (800ms, " ")])
   expect game.wait_until(900ms).contains("Out of turn!")
-  game.strike_at([1s])
+  _ = game.play([(1s, " ")])
   expect game.wait_until(1100ms).contains("Out of turn!")
   if each(false, true) {
     for screen in [game.press("p"), game.wait(10s)] {
@@ -189,7 +135,7 @@ test "the warning outlasts a landing and a good blow, and a pause takes none of 
 
 test "the warning stays when the bar goes to the fire, and the sledge rings on the anvil" {
   var game = at_the_anvil()
-  game.strike_at([0s, 500ms])
+  _ = game.play([(0s, " "), (500ms, " ")])
   expect game.press("f").contains("Out of turn!")
   expect game.wait_until(1490ms).contains("Out of turn!")
   screen = game.wait_until(1500ms)
@@ -241,12 +187,6 @@ test "a swing is still shown after the bar has gone to the fire" {
   var game = at_the_anvil()
   expect game.press(" f").contains("SLEDGE: light")
   expect game.wait(1s).contains("bare anvil")
-}
-
-// Returns the words on the line that has this text.
-fn line_with(screen: Str, text: Str) -> Text {
-  line = screen.lines().first_where(line => line.contains(text)) else panic("no {text} in {screen}")
-  line[line.find_bytes(text) else 0..].words().list().join(" ")
 }
 
 test "Enter lays the piece over its pattern, and scores it" {
@@ -327,31 +267,6 @@ test "W waves the helper off, and back, and the screen says so" {
   back = game.press("W")
   expect not game.app.job.helper.is_waved_off and not back.contains("WAVED OFF")
   expect back.contains("The helper is resting") and back.contains("W wave off")
-}
-
-// Presses each set of keys at its time on the job's clock, and returns the last screen.
-fn Game.play(edit self, presses: [(Duration, Str)]) -> Text {
-  for (time, keys) in presses {
-    _ = @wait_until(time)
-    _ = @press(keys)
-  }
-
-  @screen()
-}
-
-// Presses a key at this time, which has to leave the job as it is.
-fn Game.press_in_vain(edit self, time: Duration, key: Str) -> Text {
-  _ = @wait_until(time)
-  before = @app.job
-  screen = @press(key)
-  expect @app.job == before
-  screen
-}
-
-fn waved_off() -> Game {
-  var game = at_the_anvil()
-  _ = game.play([(0s, " "), (200ms, "w")])
-  game
 }
 
 test "the peen waits for the swing that was waved off, which is the last" {
@@ -441,18 +356,15 @@ test "the advice says why the peen did nothing for a second of play, even before
     _ = game.press("p")
   }
 
-  expect game.wait(900ms).contains(reason)
-  game.session.advance(90ms)
-  expect game.press("x").contains(reason)
-  game.session.advance(10ms)
-  expect not game.press("x").contains(reason)
+  for time in [900ms, 90ms] { expect game.wait(time).contains(reason) }
+  expect not game.wait(10ms).contains(reason)
 }
 
 test "no reason is given later for a peen key in a pause, in the fire or in another job" {
   var game = at_the_anvil()
   match each(0..3) {
     0 => _ = game.press(" pdp")
-    1 => _ = game.play([(0s, " f"), (4900ms, "d"), (5s, "x")])
+    1 => _ = game.play([(0s, " f"), (4900ms, "d"), (5s, idle_key)])
     else => _ = game.press(" d\rr")
   }
 
@@ -474,11 +386,9 @@ test "in the fire, the line of keys has Tab in place of F, whatever the helper i
   expect line_with(game.press("f"), "←→") == usual.replace("F reheat", "Tab skip")
 }
 
-const pause_message = "Paused. Press P to go on, or Q to quit."
-
 test "Q pauses a job whose clock is running, and a second Q quits" {
   var game = at_the_anvil()
-  game.strike_at([0s])
+  _ = game.play([(0s, " ")])
   _ = game.wait_until(300ms)
   job = game.app.job
   expect game.press(each("q", "Q")).contains(pause_message) and not game.session.has_quit()
@@ -547,7 +457,7 @@ test "Tab does nothing in a pause, and holding it skips one wait" {
   var game = in_the_fire()
   paused = game.play([(11s, "p")])
   expect game.press("\t") == paused
-  expect game.press("px").contains("In the fire for 4s") and game.app.job.fire_left == 4s
+  expect game.press("p{idle_key}").contains("In the fire for 4s") and game.app.job.fire_left == 4s
   expect game.press("\t".repeat(5)).contains("Faults 0") and game.app.job.clock == 15s
   _ = game.press("f")
   expect game.wait(1s).contains("In the fire for 4s")
@@ -572,7 +482,7 @@ test "Tab leaves the helper waved off, and the peen's blows as they were" {
 
 test "the seconds that Tab skips ease the pace" {
   var game = waved_off()
-  game.strike_at([1s, 1500ms, 2s])
+  _ = game.play([(1s, " "), (1500ms, " "), (2s, " ")])
   expect game.app.job.helper.pace() is :quick
   expect game.play([(2600ms, "wf"), (2700ms, "\t ")]).contains("SLEDGE: light")
   expect game.app.job.helper.blows.last() == 7600ms
@@ -607,7 +517,7 @@ test "Tab takes none of the warning's second, and adds nothing to the next one's
   expect game.wait_until(11690ms).contains("Out of turn!")
   expect not game.wait_until(11700ms).contains("Out of turn!")
 
-  game.strike_at([12s, 12s])
+  _ = game.play([(12s, "  ")])
   expect game.wait_until(12990ms).contains("Out of turn!")
   expect not game.wait_until(13s).contains("Out of turn!")
 }
@@ -617,9 +527,6 @@ test "after Tab the advice doesn't still say that the iron is too black to peen"
   expect game.press_in_vain(30s, "d").contains("The peen can't move black iron")
   expect game.press("f\t").contains("You're working alone")
 }
-
-fn advice_in(screen: Str) -> Text { "{screen.lines()[22].trim()}" }
-fn keys_in(screen: Str) -> Text { "{screen.lines()[23].trim()}" }
 
 // Time has just run out on a chisel that scores 80, by a skip or not.
 fn out_of_time() -> Game {
@@ -673,8 +580,6 @@ test "Q quits at once after Enter" {
   expect game.session.has_quit()
 }
 
-const skip_message = "Skipping as soon as the sledge has landed."
-
 test "while a skip waits for the sledge, the advice says so, and Space does nothing" {
   var game = at_the_anvil()
   waiting = game.play([(0s, " "), (150ms, "f"), (300ms, "\t")])
@@ -684,8 +589,7 @@ test "while a skip waits for the sledge, the advice says so, and Space does noth
   expect advice_in(game.press("p")) == skip_message
   expect advice_in(game.wait_until(890ms)) == skip_message
 
-  game.session.advance(10ms)
-  expect advice_in(game.press("x")) == "The helper is resting, and waits for your blow."
+  expect advice_in(game.wait(10ms)) == "The helper is resting, and waits for your blow."
   expect game.app.job.clock == 5150ms
   expect advice_in(game.play([(6s, " f")])) == "In the fire for 5s. Choose where to strike next."
 }
@@ -698,7 +602,7 @@ fn Game.pace_at(edit self, time: Duration) -> Text {
 
 fn at_a_quick_pace() -> Game {
   var game = at_the_anvil()
-  game.strike_at([0s, 950ms, 1900ms, 2850ms])
+  _ = game.play([(0s, " "), (950ms, " "), (1900ms, " "), (2850ms, " ")])
   expect game.pace_at(3300ms) == "quick, heavy"
   game
 }
@@ -722,7 +626,7 @@ test "the row of paces keeps a working helper's pace, until the helper rests" {
 test "alone or with the helper resting, the row picks out the pace that a blow would set" {
   var game = waved_off()
   expect game.pace_at(950ms) == "slow, light"
-  game.strike_at([1s])
+  _ = game.play([(1s, " ")])
   expect game.pace_at(1200ms) == "quick, heavy"
   _ = game.play([(1500ms, " "), (2s, " "), (2600ms, "w")])
   expect game.pace_at(3500ms) == "quick, heavy"
@@ -737,9 +641,6 @@ test "alone or with the helper resting, the row picks out the pace that a blow w
     for time in [4510ms, 10s] { expect game.pace_at(time) == "slow, light" }
   }
 }
-
-const alone_message =
-  "You're working alone. Peen with A toward the tongs, D the tip, or S sideways."
 
 // A D that does nothing is pressed at 1 second, and it's a tenth of a second later.
 fn refused_at_the_tip() -> Game {
@@ -772,11 +673,9 @@ test "the reason that the peen has to wait outlasts the landing, but not a peen 
   expect advice_in(screen) == alone_message and screen.contains("Peen blows 7")
 }
 
-const warning_message = "Out of turn! You struck before the sledge had landed."
-
 test "the warning's words are the same before and after the sledge has landed" {
   var game = at_the_anvil()
-  game.strike_at([0s, 800ms])
+  _ = game.play([(0s, " "), (800ms, " ")])
   for time in [850ms, 1700ms] {
     screen = game.wait_until(time)
     expect advice_in(screen) == warning_message and screen.contains("Faults 1 ")
@@ -789,45 +688,12 @@ test "the warning's words are the same while a skip waits, and after it" {
   for time in [850ms, 5800ms] { expect advice_in(game.wait_until(time)) == warning_message }
 }
 
-type Step =
-  | slide_left
-  | slide_right
-  | turn
-  | strike
-  | peen
-  | reheat
-  | skip
-  | wave
-  | enter
-  | back
-  | pause
-  | again
-  | next
-  | wait
-
-table keys_for(step: Step) -> Str {
-  :slide_left  => "h"
-  :slide_right => "l"
-  :turn        => "j"
-  :strike      => " "
-  :peen        => "d"
-  :reheat      => "f"
-  :skip        => "\t"
-  :wave        => "w"
-  :enter       => "\r"
-  :back        => "\x1b"
-  :pause       => "p"
-  :again       => "r"
-  :next        => "n"
-  :wait        => ""
-}
-
 test "whatever is pressed, the screen shows the keys that work on it" (steps: [Step; 24]) {
   var game = Game.new((101, 31))
   _ = game.screen()
   _ = game.press("\r")
   for step in steps {
-    screen = if step is :wait { game.wait(400ms) } else { game.press(keys_for(step)) }
+    screen = game.play_step(step)
     expect screen.contains(key_help(game.app))
     expect key_help(game.app).char_count() < stage_columns
     expect screen.contains("Tab") == (game.app.screen() is :forge and game.app.job.is_in_fire())
@@ -840,7 +706,7 @@ test "Esc is offered, and does anything, just in an unpaused forge before a blow
 ) {
   var game = at_the_anvil()
   for step in steps {
-    screen = if step is :wait { game.wait(400ms) } else { game.press(keys_for(step)) }
+    screen = game.play_step(step)
     is_in_forge = screen.contains("Space strike") and not screen.contains("Paused")
     is_possible = is_in_forge and game.app.job.helper.blows.is_empty()
     if game.app.notices.reason is none {
@@ -860,9 +726,6 @@ test "Esc is offered, and does anything, just in an unpaused forge before a blow
     }
   }
 }
-
-// Real milliseconds between two keys. More than 100 is a stall.
-type Gap = Int where 0 <= it <= 400
 
 test "however time runs out, no key but R or N takes the score away for one real second" (
   last_gap: Gap,
@@ -885,7 +748,7 @@ test "however time runs out, no key but R or N takes the score away for one real
     game.is_frozen = is_frozen
     game.session.advance(Duration.from_ms(ms))
     shown += Duration.from_ms(ms)
-    screen = game.press(if step is :again | :next | :wait { "x" } else { keys_for(step) })
+    screen = game.press(if step is :again | :next | :wait { idle_key } else { keys_for(step) })
     expect screen.contains("time is up") and screen.contains("Q quit") == (shown >= 1s)
     _ = game.press("q")
     expect game.session.has_quit() == (shown >= 1s)
@@ -903,7 +766,7 @@ test "a Tab that's heard is done or announced, and no other wait is skipped or s
       if step is :enter | :back { continue }
       (job, is_paused) = (game.app.job, game.app.is_paused)
       if step is :skip and job.is_in_fire() and not is_paused { is_asked = true }
-      screen = if step is :wait { game.wait(400ms) } else { game.press(keys_for(step)) }
+      screen = game.play_step(step)
 
       expect is_asked or game.app.job.clock <= job.clock + 400ms
       if not game.app.job.is_in_fire() { is_asked = false }
@@ -952,11 +815,6 @@ test "whatever is pressed, the advice is true for as long as it's shown" (
     }
   }
 }
-
-const opening_message = "Slide a + under the hammers. The clock starts at your first blow."
-
-const working_alone_reason =
-  "The peen is for working alone. Once you've struck, W waves the helper off."
 
 test "the peen's reason runs out behind the warning, and a small terminal uses up neither" {
   var game = at_the_anvil()
@@ -1047,7 +905,7 @@ test "a large terminal has the game in its middle, the book wraps, and Alt keys 
   var game = Game.new((101, 31))
   expect game.screen().lines()[3].find_bytes("STRIKE IN YOUR TURN") == 11
   for title in ["Spoon", "Hook", "Chisel"] {
-    _ = game.press("\x1b[B")
+    _ = game.press(down)
     expect ui.highlighted_text(game.frame()).contains(title)
   }
 
