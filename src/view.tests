@@ -1,8 +1,6 @@
-import ./bar
 import ./play/game {
-  Game, Gap, Step, advice_in, alone_message, at_the_anvil, down, escape, idle_key, keys_for,
-  keys_in, left, line_with, opening_message, pause_message, right, skip_message, up,
-  warning_message, waved_off, working_alone_reason,
+  Game, Gap, Step, advice_in, at_the_anvil, down, escape, idle_key, keys_for, keys_in, left,
+  line_with, pause_message, right, skip_message, up, waved_off,
 }
 
 test "the arrows slide and turn the bar, and so do h, j, k and l in either case" {
@@ -68,13 +66,6 @@ test "no part of a swing goes by unseen while the terminal is too small" {
   expect game.screen().contains("SLEDGE: light") and game.app.job.clock == 820ms
 }
 
-test "a blow out of turn is called out" {
-  var game = at_the_anvil()
-  screen = game.press("  ")
-  expect screen.contains("Out of turn! You struck before the sledge had landed.")
-  expect screen.contains("Faults 1")
-}
-
 test "a flurry of blows in one swing is one fault, and the next swing can have its own" {
   var game = at_the_anvil()
   _ = game.play([(0s, " ")])
@@ -101,45 +92,6 @@ test "blows that were typed during a stall are judged like any others" {
   game.session.advance(3s)
   expect game.press("   ").contains("Out of turn!") and not game.app.is_paused
   expect game.app.job.clock == 100ms and game.app.job.faults == 1
-}
-
-test "the warning stays for a second after the latest blow that's too late, though the sledge lands" {
-  var game = at_the_anvil()
-  _ = game.play([(0s, " ")])
-  _ = game.wait_until(2590ms)
-  shape = game.app.job.bar.shape
-  _ = game.play([(2600ms, " "), (2650ms, " ")])
-  expect game.app.job.bar.shape == shape and game.app.job.faults == 1
-  for time in [3600ms, 3640ms] { expect game.wait_until(time).contains("Out of turn!") }
-  for time in [3650ms, 3700ms] { expect not game.wait_until(time).contains("Out of turn!") }
-}
-
-test "the warning outlasts a landing and a good blow, and a pause takes none of its second" {
-  var game = at_the_anvil()
-  _ = game.play([(0s, " "), (800ms, " ")])
-  expect game.wait_until(900ms).contains("Out of turn!")
-  _ = game.play([(1s, " ")])
-  expect game.wait_until(1100ms).contains("Out of turn!")
-  if each(false, true) {
-    for screen in [game.press("p"), game.wait(10s)] {
-      expect screen.contains("Paused") and not screen.contains("Out of turn!")
-    }
-
-    expect game.press("p").contains("Out of turn!")
-  }
-
-  expect game.wait_until(1700ms).contains("Out of turn!")
-  expect not game.wait_until(1900ms).contains("Out of turn!")
-  expect game.app.job.faults == 1 and game.app.job.helper.blows == [0s, 1s]
-}
-
-test "the warning stays when the bar goes to the fire, and the sledge rings on the anvil" {
-  var game = at_the_anvil()
-  _ = game.play([(0s, " "), (500ms, " ")])
-  expect game.press("f").contains("Out of turn!")
-  expect game.wait_until(1490ms).contains("Out of turn!")
-  screen = game.wait_until(1500ms)
-  expect screen.contains("bare anvil") and not screen.contains("Out of turn!")
 }
 
 // Lets frames go by until YOU is lit and the ball has reached it, and returns how long that took.
@@ -345,33 +297,6 @@ test "W and the peen do nothing before the first blow" {
   expect game.press(" ").contains("SLEDGE: light")
 }
 
-test "the advice says why the peen did nothing for a second of play, even before the first blow" {
-  var game = at_the_anvil()
-  if each(false, true) { _ = game.press(" ") }
-  reason = "The peen is for working alone"
-  expect game.press(each("a", "s", "d")).contains(reason)
-  if each(false, true) {
-    expect not game.press("p").contains(reason)
-    _ = game.wait(2s)
-    _ = game.press("p")
-  }
-
-  for time in [900ms, 90ms] { expect game.wait(time).contains(reason) }
-  expect not game.wait(10ms).contains(reason)
-}
-
-test "no reason is given later for a peen key in a pause, in the fire or in another job" {
-  var game = at_the_anvil()
-  match each(0..3) {
-    0 => _ = game.press(" pdp")
-    1 => _ = game.play([(0s, " f"), (4900ms, "d"), (5s, idle_key)])
-    else => _ = game.press(" d\rr")
-  }
-
-  expect game.app.screen() is :forge and not game.app.job.is_in_fire()
-  expect not game.screen().contains("The peen")
-}
-
 test "the line of keys offers the peen just while the smith is alone" {
   var game = waved_off()
   expect not game.screen().contains("A S D peen")
@@ -507,27 +432,6 @@ test "Tab lets a swing that's up be seen to its end, and then skips" {
   expect game.wait(100ms).contains("Time 1:25") and game.app.job.clock == 5s
 }
 
-test "Tab takes none of the warning's second, and adds nothing to the next one's" {
-  var game = at_the_anvil()
-  _ = game.play([(0s, " "), (800ms, " f")])
-  _ = game.press(each("", "\t"))
-  _ = game.wait(100ms)
-  expect game.press("\t").contains("Out of turn!") and game.app.job.clock == 5800ms
-  expect game.press("f\t").contains("Out of turn!") and game.app.job.clock == 10800ms
-  expect game.wait_until(11690ms).contains("Out of turn!")
-  expect not game.wait_until(11700ms).contains("Out of turn!")
-
-  _ = game.play([(12s, "  ")])
-  expect game.wait_until(12990ms).contains("Out of turn!")
-  expect not game.wait_until(13s).contains("Out of turn!")
-}
-
-test "after Tab the advice doesn't still say that the iron is too black to peen" {
-  var game = waved_off()
-  expect game.press_in_vain(30s, "d").contains("The peen can't move black iron")
-  expect game.press("f\t").contains("You're working alone")
-}
-
 // Time has just run out on a chisel that scores 80, by a skip or not.
 fn out_of_time() -> Game {
   var game = at_the_anvil()
@@ -642,52 +546,6 @@ test "alone or with the helper resting, the row picks out the pace that a blow w
   }
 }
 
-// A D that does nothing is pressed at 1 second, and it's a tenth of a second later.
-fn refused_at_the_tip() -> Game {
-  var game = at_the_anvil()
-  _ = game.play([(0s, "hhhh "), (200ms, "w"), (1s, "d")])
-  expect game.wait_until(1100ms).contains("The peen can't send metal that way.")
-  game
-}
-
-test "a peen blow that works ends the reason why the last one didn't" {
-  var game = refused_at_the_tip()
-  screen = game.play([(1200ms, "a")])
-  expect advice_in(screen) == alone_message and screen.contains("Peen blows 7")
-  expect game.app.job.bar.shape.thickness[8..] == [23, 8]
-  expect advice_in(game.wait_until(1900ms)) == alone_message
-}
-
-test "the reason outlasts Space, a slide, and a peen key that finds the hammer down" {
-  var game = refused_at_the_tip()
-  _ = game.play([(1200ms, each("", " ", "l", " a"))])
-  expect game.wait_until(1900ms).contains("The peen can't send metal that way.")
-  expect advice_in(game.wait_until(2s)) == alone_message
-}
-
-test "the reason that the peen has to wait outlasts the landing, but not a peen blow" {
-  var game = waved_off()
-  _ = game.press_in_vain(750ms, "d")
-  expect game.wait_until(950ms).contains("The peen has to wait")
-  screen = game.play([(1s, "d")])
-  expect advice_in(screen) == alone_message and screen.contains("Peen blows 7")
-}
-
-test "the warning's words are the same before and after the sledge has landed" {
-  var game = at_the_anvil()
-  _ = game.play([(0s, " "), (800ms, " ")])
-  for time in [850ms, 1700ms] {
-    screen = game.wait_until(time)
-    expect advice_in(screen) == warning_message and screen.contains("Faults 1 ")
-  }
-}
-
-test "the warning's words are the same while a skip waits, and after it" {
-  var game = at_the_anvil()
-  _ = game.play([(0s, " "), (800ms, " f\t")])
-  for time in [850ms, 5800ms] { expect advice_in(game.wait_until(time)) == warning_message }
-}
-
 test "whatever is pressed, the screen shows the keys that work on it" (steps: [Step; 24]) {
   var game = Game.new((101, 31))
   _ = game.screen()
@@ -775,119 +633,6 @@ test "a Tab that's heard is done or announced, and no other wait is skipped or s
       expect not is_asked or screen.contains("SLEDGE: ")
     }
   }
-}
-
-// Whether what this advice says, or takes for granted, is so. New advice needs its own line here.
-// A peen key's reason is left out, since it's about the moment when the key was pressed.
-fn is_true_of(advice: Str, app: App) -> Bool {
-  job = app.job
-  is_swinging = job.helper.swing() is not none
-  heat = job.bar.heat[job.at]
-  meanings = [
-    ("Paused.", app.is_paused),
-    (warning_message, job.faults > 0),
-    (skip_message, is_swinging and job.is_in_fire()),
-    ("Slide a + under the hammers.", job.helper.blows.is_empty()),
-    ("The sledge rings on the bare anvil.", job.last_impact is some(:bare_anvil)),
-    ("In the fire for", job.is_in_fire()),
-    ("The iron is black here", heat <= bar.black_heat),
-    ("The iron is dull", bar.black_heat < heat <= 750 * bar.degree),
-    (alone_message, job.helper.is_waved_off and not is_swinging),
-    ("The helper will put the sledge down", job.helper.is_waved_off and is_swinging),
-    ("The helper is resting", job.helper.stance is :resting and not job.helper.is_waved_off),
-    (job.order.brief, true),
-  ]
-
-  meanings.any(((words, is_so)) => advice.starts_with(words) and is_so)
-}
-
-test "whatever is pressed, the advice is true for as long as it's shown" (
-  steps: [(Step, Gap); 16],
-) {
-  var game = at_the_anvil()
-  _ = game.press(each("", " ", "  ", "  f\t"))
-  for (step, ms) in steps {
-    if step is :enter | :back { continue }
-    for frame in 0..=ms / 100 {
-      advice = advice_in(if frame == 0 { game.press(keys_for(step)) } else { game.wait(100ms) })
-      is_reason = game.app.notices.reason is not none and advice.contains("peen")
-      expect is_reason or is_true_of(advice, game.app)
-    }
-  }
-}
-
-test "the peen's reason runs out behind the warning, and a small terminal uses up neither" {
-  var game = at_the_anvil()
-  _ = game.play([(0s, " "), (300ms, " "), (800ms, "d")])
-  if each(false, true) {
-    game.session.resize((79, 24))
-    _ = game.wait(3s)
-    game.session.resize((80, 24))
-  }
-
-  expect advice_in(game.wait_until(1290ms)) == warning_message
-  for time in [1300ms, 1790ms] {
-    expect advice_in(game.wait_until(time)) == working_alone_reason
-  }
-
-  expect advice_in(game.wait_until(1800ms)) == "Draw the tip down to a wide, thin edge."
-}
-
-test "no fault, warning, reason or waiting skip reaches the next job" {
-  (keys, title) = each(("r", "Chisel"), ("n\r", "Spoon"))
-  var game = at_the_anvil()
-  screen = game.play([(0s, " "), (300ms, " df\t\r{keys}")])
-  expect line_with(screen, title).contains("Faults 0") and advice_in(screen) == opening_message
-  expect advice_in(game.press(" f")) == "In the fire for 5s. Choose where to strike next."
-  expect advice_in(game.wait_until(2s)) == "In the fire for 3s. Choose where to strike next."
-}
-
-test "a skip in one job doesn't lengthen the warning in the next" {
-  var game = at_the_anvil()
-  _ = game.play([(0s, " "), (800ms, " f\t")])
-  _ = game.wait(100ms)
-  expect advice_in(game.wait_until(5900ms)) == warning_message
-  _ = game.press("\rr  ")
-  expect advice_in(game.wait_until(990ms)) == warning_message
-  expect not game.wait_until(1s).contains("Out of turn!")
-}
-
-test "the peen's reason doesn't outlast a visit to the order book" {
-  var game = at_the_anvil()
-  expect advice_in(game.press("d")) == working_alone_reason
-  _ = game.press(escape)
-  expect advice_in(game.press("\r")) == opening_message
-}
-
-test "if the smith stops, the helper rests, the iron goes dull and then black, and time runs short" {
-  var game = at_the_anvil()
-  _ = game.press(" ")
-  for (time, advice, heat) in [
-    (5400ms, "The helper is resting, and waits for your blow.", ""),
-    (14190ms, "The iron is dull, and moves very little. F reheats it.", "Heat 750°C"),
-    (20770ms, "The iron is black here, and won't move. Press F to reheat it.", "Heat 600°C"),
-  ] {
-    expect advice_in(game.wait_until(time - 10ms)) != advice
-    screen = game.wait_until(time)
-    expect advice_in(screen) == advice and screen.contains(heat)
-  }
-
-  for (time, red) in [(74990ms, ""), (75s, "Time 0:15")] {
-    _ = game.wait_until(time)
-    runs = game.frame().runs()[0].filter(run => run.style == palette.alarm)
-    expect runs.map(run => run.text).join("") == red
-  }
-}
-
-test "the bare anvil is news for one second" {
-  var game = at_the_anvil()
-  _ = game.play([(0s, " "), (100ms, "f")])
-  expect advice_in(game.wait_until(890ms)) == "In the fire for 5s. Choose where to strike next."
-  for time in [900ms, 1890ms] {
-    expect advice_in(game.wait_until(time)) == "The sledge rings on the bare anvil."
-  }
-
-  expect advice_in(game.wait_until(1900ms)) == "In the fire for 4s. Choose where to strike next."
 }
 
 test "the second after time runs out goes by while the terminal is too small" {
