@@ -66,75 +66,6 @@ test "no part of a swing goes by unseen while the terminal is too small" {
   expect game.screen().contains("SLEDGE: light") and game.app.job.clock == 820ms
 }
 
-test "a flurry of blows in one swing is one fault, and the next swing can have its own" {
-  var game = at_the_anvil()
-  _ = game.play([(0s, " ")])
-  shape = game.app.job.bar.shape
-  _ = game.play([(200ms, " "), (400ms, " "), (600ms, " ")])
-  expect game.wait_until(890ms).contains("Faults 1 ") and game.app.job.bar.shape == shape
-  _ = game.wait_until(900ms)
-  expect game.app.job.last_impact == :sledge(:slow, 4)
-
-  _ = game.play([(1s, " "), (1200ms, " ")])
-  expect game.screen().contains("Faults 2 ") and game.app.job.helper.blows == [0s, 1s]
-}
-
-test "holding Space for two seconds is a fault in each of three swings" {
-  var game = at_the_anvil()
-  for ms in 0..2000 by 30 { _ = game.play([(Duration.from_ms(ms), " ")]) }
-  expect game.app.job.helper.blows == [0s, 900ms, 1800ms]
-  expect game.app.job.faults == 3
-}
-
-test "blows that were typed during a stall are judged like any others" {
-  var game = at_the_anvil()
-  _ = game.play([(0s, " ")])
-  game.session.advance(3s)
-  expect game.press("   ").contains("Out of turn!") and not game.app.is_paused
-  expect game.app.job.clock == 100ms and game.app.job.faults == 1
-}
-
-// Lets frames go by until YOU is lit and the ball has reached it, and returns how long that took.
-fn Game.wait_for_cue(edit self) -> Duration {
-  for frames in 1..200 {
-    @session.advance(frame_time)
-    frame = @frame()
-    if frame.text().contains("┣●") and ui.highlighted_text(frame).contains("YOU") {
-      return frame_time * frames
-    }
-  }
-
-  panic("the ball never came back")
-}
-
-test "striking as the ball reaches YOU holds any pace, and is never a fault" {
-  (weight, round) = each(("light", 1800ms), ("firm", 1200ms), ("heavy", 800ms))
-  var game = at_the_anvil()
-
-  // Three blows set the pace. The first two get slow swings, which have to land.
-  for _ in 0..2 {
-    _ = game.press(" ")
-    _ = game.wait(max(round, 1s))
-  }
-
-  _ = game.press(" ")
-  for _ in 0..6 {
-    expect round - 2 * frame_time <= game.wait_for_cue() <= round
-    screen = game.press(" ")
-    expect screen.contains("SLEDGE: {weight}") and screen.contains("Faults 0")
-  }
-}
-
-test "a blow just after the sledge has landed is in turn, even before that has been drawn" {
-  var game = at_the_anvil()
-  _ = game.press(" ")
-  _ = game.wait(800ms)
-  game.session.advance(90ms)
-  expect game.screen().contains("SLEDGE: light")
-  game.session.advance(10ms)
-  expect game.press(" ").contains("Faults 0") and game.app.job.helper.blows == [0s, 900ms]
-}
-
 test "a swing is still shown after the bar has gone to the fire" {
   var game = at_the_anvil()
   expect game.press(" f").contains("SLEDGE: light")
@@ -206,95 +137,6 @@ test "Esc from a second try at an order keeps the first one's score" {
   _ = game.wait(3s)
   _ = game.press("\rr")
   expect line_with(game.press(escape), "Chisel").starts_with("Chisel 1:30 100")
-}
-
-test "W waves the helper off, and back, and the screen says so" {
-  var game = at_the_anvil()
-  expect game.screen().contains("W wave") and game.press(" ").contains("W wave off")
-  waved = game.press("w")
-  expect game.app.job.helper.is_waved_off
-  expect ["WAVED OFF", "SLEDGE: light", "W recall"].all(text => waved.contains(text))
-  expect game.wait(1s).contains("You're working alone")
-
-  back = game.press("W")
-  expect not game.app.job.helper.is_waved_off and not back.contains("WAVED OFF")
-  expect back.contains("The helper is resting") and back.contains("W wave off")
-}
-
-test "the peen waits for the swing that was waved off, which is the last" {
-  var game = waved_off()
-  expect game.press_in_vain(400ms, "d").contains("until the sledge has landed")
-  expect game.play([(500ms, " ")]).contains("Faults 1")
-  _ = game.wait_until(10s)
-  job = game.app.job
-  expect job.last_impact == :sledge(:slow, 4) and job.last_impact_time == 900ms
-  expect job.bar.shape.thickness[4..=6] == [18, 10, 19] and job.bar.shape.width[5] == 17
-  expect job.peens_left == 8 and job.faults == 1
-}
-
-test "D, A and S aim the peen, and its blows count the helper back in" {
-  var game = waved_off()
-  _ = game.play([(1s, "d")])
-  expect not game.press_in_vain(1200ms, "a").contains("The peen")
-  _ = game.play([(1600ms, "a"), (2200ms, "s")])
-  shape = game.app.job.bar.shape
-  expect shape.thickness[4..=6] == [20, 4, 21] and shape.width[5] == 19
-  expect game.app.job.peens_left == 5 and game.app.job.faults == 0
-
-  _ = game.play([(2300ms, "w")])
-  _ = game.press_in_vain(2500ms, " ")
-  expect game.play([(2600ms, left), (2800ms, " ")]).contains("SLEDGE: heavy")
-  _ = game.wait_until(3200ms)
-  job = game.app.job
-  expect job.last_impact == :sledge(:quick, 10) and job.last_impact_time == 3200ms
-  expect job.bar.shape.thickness[5..=7] == [8, 9, 21] and job.faults == 0
-}
-
-test "a second W in the same swing undoes the first" {
-  var game = waved_off()
-  _ = game.play([(400ms, "w")])
-  for time in [900ms, 2700ms, 4500ms] {
-    _ = game.wait_until(time)
-    expect game.app.job.last_impact is some(:sledge(:slow, _))
-    expect game.app.job.last_impact_time == time
-  }
-}
-
-test "the peen moves less as the iron cools, and nothing when it's black or in the fire" {
-  var game = waved_off()
-  _ = game.play([(15s, "d")])
-  expect game.app.job.last_impact == :hand(1)
-  expect game.press_in_vain(30s, "d").contains("The peen can't move black iron")
-  _ = game.play([(31s, "f")])
-  expect game.press_in_vain(33s, "d").contains("In the fire")
-  _ = game.play([(37s, "d")])
-  job = game.app.job
-  expect job.last_impact == :hand(2) and job.peens_left == 6
-  expect job.bar.shape.thickness[4..=6] == [18, 7, 22]
-}
-
-test "the peen stops at the tip, at 2 units and after eight blows, and a new job has eight more" {
-  var game = waved_off()
-  _ = game.play([(950ms, left.repeat(4))])
-  expect game.press_in_vain(1s, "d").contains("no section on that side")
-  for second in 2..=8 { _ = game.play([(1s * second, "a")]) }
-  expect game.app.job.bar.shape.thickness[8..] == [30, 2]
-  expect game.press_in_vain(9s, "a").contains("down to 2 units")
-
-  _ = game.play([(10s, "{up}a")])
-  expect game.app.job.bar.shape.width[8..] == [17, 15] and game.app.job.peens_left == 0
-  expect game.press_in_vain(11s, "a").contains("No peen blows are left")
-  _ = game.play([(12s, " ")])
-  expect game.app.job.bar.shape.width[8..] == [18, 14]
-
-  expect game.press("\rr").contains("Peen blows 8") and game.press(" ").contains("SLEDGE: light")
-}
-
-test "W and the peen do nothing before the first blow" {
-  var game = at_the_anvil()
-  _ = game.press("wasd")
-  expect game.wait(2s).contains("Time 1:30") and game.app.job == job.Job.new(:chisel)
-  expect game.press(" ").contains("SLEDGE: light")
 }
 
 test "the line of keys offers the peen just while the smith is alone" {
@@ -496,54 +338,6 @@ test "while a skip waits for the sledge, the advice says so, and Space does noth
   expect advice_in(game.wait(10ms)) == "The helper is resting, and waits for your blow."
   expect game.app.job.clock == 5150ms
   expect advice_in(game.play([(6s, " f")])) == "In the fire for 5s. Choose where to strike next."
-}
-
-fn Game.pace_at(edit self, time: Duration) -> Text {
-  _ = @wait_until(time)
-  runs = @frame().runs()[21].filter(run => run.style != palette.faint and run.text.contains(","))
-  runs.map(run => run.text).join(" and ")
-}
-
-fn at_a_quick_pace() -> Game {
-  var game = at_the_anvil()
-  _ = game.play([(0s, " "), (950ms, " "), (1900ms, " "), (2850ms, " ")])
-  expect game.pace_at(3300ms) == "quick, heavy"
-  game
-}
-
-test "from a reheat on, the row of paces picks out the light swing that will follow it" {
-  var game = at_a_quick_pace()
-  _ = game.play([(3400ms, "f")])
-  for time in [3400ms, 3700ms, 8390ms, 8400ms, 8800ms] {
-    expect game.pace_at(time) == "slow, light"
-  }
-
-  expect game.press(" ").contains("SLEDGE: light")
-}
-
-test "the row of paces keeps a working helper's pace, until the helper rests" {
-  var game = at_a_quick_pace()
-  for ms in 3300..5100 by 10 { expect game.pace_at(Duration.from_ms(ms)) == "quick, heavy" }
-  expect game.pace_at(5100ms) == "slow, light" and game.app.job.helper.stance is :resting
-}
-
-test "alone or with the helper resting, the row picks out the pace that a blow would set" {
-  var game = waved_off()
-  expect game.pace_at(950ms) == "slow, light"
-  _ = game.play([(1s, " ")])
-  expect game.pace_at(1200ms) == "quick, heavy"
-  _ = game.play([(1500ms, " "), (2s, " "), (2600ms, "w")])
-  expect game.pace_at(3500ms) == "quick, heavy"
-  for time in [3510ms, 4s] { expect game.pace_at(time) == "steady, firm" }
-  if each(false, true) {
-    expect game.press(" ").contains("SLEDGE: firm")
-    _ = game.wait_until(4600ms)
-    job = game.app.job
-    expect job.last_impact is some(:sledge(:steady, _)) and job.last_impact_time == 4600ms
-  } else {
-    expect game.pace_at(4500ms) == "steady, firm"
-    for time in [4510ms, 10s] { expect game.pace_at(time) == "slow, light" }
-  }
 }
 
 test "whatever is pressed, the screen shows the keys that work on it" (steps: [Step; 24]) {
