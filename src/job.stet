@@ -1,4 +1,7 @@
-// One order being forged: what the smith can do, and what time does.
+// One order being forged: what the smith can do, and what time does. The rules that its claims
+// name are in job_rules.stet.
+part job_rules
+
 import ./bar { Aim, Bar, Face, Section, Units, reheat_time, section_count }
 import ./helper { Helper, Swing }
 import ./order { Order }
@@ -71,39 +74,15 @@ pub fn Job.is_in_fire(self) -> Bool { @fire_left > 0s }
 // Space and the peen do nothing at all unless the bar is on the anvil and the hammer is up.
 pub fn Job.can_swing_hammer(self) -> Bool { not @is_in_fire() and @clock >= @hammer_up_time }
 
-// The claims use these in place of the functions above, so that they notice a slip in those.
-pub spec fn Job.is_open(self) -> Bool { not @is_handed_in and @clock < @order.time_allowed }
-pub spec fn Job.is_running(self) -> Bool { @is_open() and @helper.blows.size > 0 }
-spec fn Job.is_on_anvil(self) -> Bool { @fire_left <= 0s }
-spec fn Job.is_alone(self) -> Bool { @helper.is_waved_off and @helper.swing() is none }
-spec fn Job.is_ready(self) -> Bool { @is_open() and @is_on_anvil() and @hammer_up_time <= @clock }
-
 pub fn Job.can_strike(self) -> Bool {
   claim result == (@is_ready() and (@is_alone() or @helper.is_smiths_turn()))
 
   not @is_over() and @can_swing_hammer() and @helper.is_smiths_turn()
 }
 
-pub spec fn Job.is_struck_out_of_turn_by(self, move: Move) -> Bool {
-  move is :strike and @is_ready() and not @helper.is_smiths_turn()
-}
-
 // Whether Space would be a blow out of turn.
 pub fn Job.is_out_of_turn(self) -> Bool {
   not @is_over() and @can_swing_hammer() and not @helper.is_smiths_turn()
-}
-
-// How many units Space would take from the spot under the hammers.
-spec fn Job.hand_units(self) -> Int {
-  min(bar.flow(hand_force, @bar.heat[@at]), @bar.shape.heights(@face)[@at] - 2)
-}
-
-spec fn Job.can_peen(self, aim: Aim) -> Bool {
-  @is_alone() and @peens_left > 0 and @hand_units() > 0 and match aim {
-    :toward_tongs => @at > 0
-    :toward_tip => @at < section_count - 1
-    :sideways => true
-  }
 }
 
 pub fn Job.peen_refusal(self, aim: Aim) -> Refusal? {
@@ -129,97 +108,19 @@ pub fn Job.peen_refusal(self, aim: Aim) -> Refusal? {
   if aim.is_off_the_bar(@at) { :no_section } else { none }
 }
 
-// Whether the whole bar is as one blow of this force leaves it, on the spot under the hammers.
-spec fn Job.is_struck_from(self, before: Job, force: bar.Force) -> Bool {
-  @bar.shape.is_struck_from(before.bar, before.at, before.face, force)
-}
-
-// Whether the metal that's away from the hammers has stayed put, and all of it if the spot was
-// black.
-spec fn Job.spares_far_and_cold_metal(self, before: Job) -> Bool {
-  @bar.shape.differs_only_near(before.bar.shape, before.at)
-    and (before.bar.heat[before.at] > bar.black_heat or @bar.shape == before.bar.shape)
-}
-
-// A new swing has its whole beat to go, at the pace of the smith's blows.
-spec fn Job.starts_swings_afresh(self, before: Job) -> Bool {
-  before.helper.swing() is not none
-    or @helper.swing() is none
-    or @helper.swing() == Swing { pace: pace_of(@helper.blows), aloft: 0s }
-}
-
 pub fn Job.make_move(edit self, move: Move) {
-  spec before = old self
-  claim @bar.heat == before.bar.heat and @clock == before.clock
-  claim @spares_far_and_cold_metal(before)
-
-  // A blow that counts is all that moves metal. The helper notices only that, and a wave.
-  spec is_peened = move is :peen(aim) and before.is_ready() and before.can_peen(aim)
-  spec is_blow = is_peened or (move is :strike and before.can_strike())
-  claim if is_blow and move is :strike { @is_struck_from(before, hand_force) }
-  claim if is_blow {
-    @helper.is_blow_after(before.helper, @clock) and not @can_strike()
-  } else if move is :wave and before.is_running() {
-    @bar == before.bar and @helper.is_wave_after(before.helper)
-  } else {
-    @bar == before.bar and @helper == before.helper
-  }
-
-  // Each blow of the peen uses one up, and nothing gives one back. Otherwise its keys do nothing.
-  claim @peens_left == before.peens_left - if is_peened { 1 } else { 0 }
-  claim if move is :peen(_) and @peens_left == before.peens_left { self == before }
-
-  // One that the smith is charged for moves as much as Space would, all to where it was aimed.
-  claim if @peens_left != before.peens_left {
-    move is :peen(aim)
-      and @bar.shape != before.bar.shape
-      and @bar.shape.is_peened_from(before.bar.shape, @at, @face, aim, before.hand_units())
-  }
-
-  // No swing starts while the helper is waved off, and only a wave calls the helper back.
-  claim if before.helper.is_waved_off or move is :wave { @helper.swing() == before.helper.swing() }
-  claim if move is not :wave { @helper.is_waved_off == before.helper.is_waved_off }
-
-  // A blow that's struck alone keeps the hammer down for half a second, and nothing else does.
-  claim @hammer_up_time
-    == if is_blow and before.is_alone() { @clock + 500ms } else { before.hammer_up_time }
-  claim if move is :strike | :peen(_) and before.clock < before.hammer_up_time { self == before }
-  claim if before.is_alone() { @faults == before.faults }
-
-  // Nothing that the smith does alters a swing that's being shown.
-  claim if before.helper.swing() is some(swing) { @helper.swing() == swing }
-  claim @starts_swings_afresh(before)
-
-  // Besides those struck alone, the smith gets one blow between two of the sledge's.
-  claim if before.helper.has_smith_struck { @bar == before.bar and @helper.has_smith_struck }
-  claim if @bar != before.bar and not before.is_alone() { @helper.has_smith_struck }
-
-  // A fault is a swing's first blow on the anvil that's out of turn, and nothing else is.
-  spec is_swung = move is :strike and before.is_ready()
-  spec is_out_of_turn = before.is_struck_out_of_turn_by(move)
-  claim @faults
-    == before.faults + if is_out_of_turn and not before.is_swing_faulted { 1 } else { 0 }
-  claim @is_swing_faulted == (before.is_swing_faulted or is_out_of_turn)
-  claim if is_swung or is_peened {
-    (@last_impact is some(:out_of_turn)) == is_out_of_turn and @last_impact_time == @clock
-  } else {
-    @last_impact == before.last_impact and @last_impact_time == before.last_impact_time
-  }
-
-  // The bar goes to the fire only when the smith puts it there, and nothing takes it out early.
-  spec is_put_in_fire = move is :reheat and before.is_running() and before.is_on_anvil()
-  claim @fire_left == if is_put_in_fire { 5s } else { before.fire_left }
-
-  // Each of the other moves does its own part, whoever's turn it is.
-  spec slide = if move is :slide_left { 1 } else if move is :slide_right { -1 } else { 0 }
-  claim if before.is_open() {
-    @at == (before.at + slide).clamp(0, section_count - 1)
-      and (@face != before.face) == (move is :turn)
-      and @is_handed_in == (move is :hand_in and before.is_running())
-      and @order == before.order
-  } else {
-    self == before
-  }
+  claim a_move_takes_no_time(old self, self)
+  claim only_a_blow_moves_metal(old self, move, self)
+  claim the_helper_notices_only_blows_and_waves(old self, move, self)
+  claim no_move_alters_a_swing(old self, self)
+  claim no_move_starts_a_swing_while_waved_off(old self, move, self)
+  claim the_smith_gets_one_blow_between_two_of_the_sledges(old self, move, self)
+  claim a_fault_is_a_swings_first_blow_out_of_turn(old self, move, self)
+  claim a_blow_alone_keeps_the_hammer_down(old self, move, self)
+  claim each_peen_blow_is_counted_and_goes_where_its_aimed(old self, move, self)
+  claim the_screen_is_told_of_each_blow(old self, move, self)
+  claim only_reheating_puts_the_bar_in_the_fire(old self, move, self)
+  claim the_other_moves_do_their_own_parts(old self, move, self)
 
   if @is_over() { return }
   match move {
