@@ -166,73 +166,16 @@ fn Job.count_blow(edit self, moved: Units) {
 
 // One tick goes by.
 pub fn Job.advance(edit self) {
-  spec before = old self
-  spec is_running = before.is_running()
-  claim if is_running { @clock == before.clock + tick } else { self == before }
-
-  // Time makes none of the smith's moves.
-  claim @helper.blows == before.helper.blows and @faults == before.faults
-  claim @at == before.at and @face == before.face
-  claim @is_handed_in == before.is_handed_in and @order == before.order
-  claim @hammer_up_time == before.hammer_up_time and @peens_left == before.peens_left
-
-  // A helper who has been waved off stays so, and starts no swing.
-  claim @helper.is_waved_off == before.helper.is_waved_off
-  claim if before.is_alone() { @helper.swing() is none }
-
-  // The helper knows nothing of the job but its clock, and whether the bar is in the fire.
-  claim if is_running {
-    @helper.is_tick_after(before.helper, @clock, has_bar: before.is_on_anvil())
-  }
-
-  // A swing keeps time with the clock, and only its landing gives the smith another turn.
-  claim @starts_swings_afresh(before)
-  claim if is_running
-      and before.helper.swing() is some(swing)
-      and swing.aloft + tick < swing.pace.beat {
-    @helper.swing() == Swing { ..swing, aloft: swing.aloft + tick }
-      and @helper.has_smith_struck == before.helper.has_smith_struck
-  }
-
-  // A swing keeps its fault until it lands.
-  claim @is_swing_faulted == (before.is_swing_faulted and @helper.swing() is not none)
-
-  // Only the fire heats the bar.
-  claim if before.is_on_anvil() {
-    every at in 0..section_count { @bar.heat[at] <= before.bar.heat[at] }
-  }
-
-  claim if is_running and before.is_on_anvil() {
-    @is_on_anvil() and @bar.is_cooled_from(before.bar, on_anvil: before.at)
-  }
-
-  // Each tick in the fire is a tick off the clock, and the bar comes out as hot as the fire.
-  claim if is_running and not before.is_on_anvil() {
-    @fire_left == before.fire_left - tick
-      and @bar.is_warmed_from(before.bar)
-      and (not @is_on_anvil() or @bar.heat.all(heat => heat == bar.fire_heat))
-  }
-
-  // The sledge moves metal only at the end of a swing, and with the force of that swing.
-  claim if is_running
-      and before.is_on_anvil()
-      and before.helper.swing() is some(swing)
-      and swing.aloft + tick >= swing.pace.beat {
-    @is_struck_from(before, swing.pace.force)
-  } else {
-    @bar.shape == before.bar.shape
-  }
-
-  claim @spares_far_and_cold_metal(before)
-
-  // The screen is told of each landing, with the pace that was shown, and of nothing else.
-  claim if is_running and before.helper.swing() is some(swing) and @helper.swing() is none {
-    is_sledge = @last_impact is some(:sledge(pace, _)) and pace == swing.pace
-    is_right = if before.is_on_anvil() { is_sledge } else { @last_impact is some(:bare_anvil) }
-    is_right and @last_impact_time == @clock
-  } else {
-    @last_impact == before.last_impact and @last_impact_time == before.last_impact_time
-  }
+  claim only_a_running_job_takes_a_tick(old self, self)
+  claim time_makes_none_of_the_smiths_moves(old self, self)
+  claim the_helper_knows_only_the_clock_and_the_fire(old self, self)
+  claim no_tick_starts_a_swing_while_waved_off(old self, self)
+  claim a_swing_keeps_time_with_the_clock(old self, self)
+  claim a_swing_keeps_its_fault_until_it_lands(old self, self)
+  claim the_sledge_moves_metal_only_as_it_lands(old self, self)
+  claim the_screen_is_told_of_each_landing(old self, self)
+  claim out_of_the_fire_the_bar_only_cools(old self, self)
+  claim the_fire_brings_the_bar_to_full_heat(old self, self)
 
   if not @has_begun() or @is_over() { return }
   @clock += tick

@@ -165,3 +165,89 @@ spec fn the_other_moves_do_their_own_parts(before: Job, move: Move, after: Job) 
     after == before
   }
 }
+
+// ---- What a tick does ----
+
+spec fn only_a_running_job_takes_a_tick(before: Job, after: Job) -> Bool {
+  if before.is_running() { after.clock == before.clock + tick } else { after == before }
+}
+
+spec fn time_makes_none_of_the_smiths_moves(before: Job, after: Job) -> Bool {
+  after.helper.blows == before.helper.blows
+    and after.faults == before.faults
+    and after.at == before.at
+    and after.face == before.face
+    and after.is_handed_in == before.is_handed_in
+    and after.order == before.order
+    and after.hammer_up_time == before.hammer_up_time
+    and after.peens_left == before.peens_left
+}
+
+spec fn the_helper_knows_only_the_clock_and_the_fire(before: Job, after: Job) -> Bool {
+  if before.is_running() {
+    after.helper.is_tick_after(before.helper, after.clock, has_bar: before.is_on_anvil())
+  }
+}
+
+// Nor does time wave the helper off, or back.
+spec fn no_tick_starts_a_swing_while_waved_off(before: Job, after: Job) -> Bool {
+  after.helper.is_waved_off == before.helper.is_waved_off
+    and if before.is_alone() { after.helper.swing() is none }
+}
+
+// Only its landing gives the smith another turn.
+spec fn a_swing_keeps_time_with_the_clock(before: Job, after: Job) -> Bool {
+  after.starts_swings_afresh(before)
+    and if before.is_running()
+        and before.helper.swing() is some(swing)
+        and swing.aloft + tick < swing.pace.beat {
+          after.helper.swing() == Swing { ..swing, aloft: swing.aloft + tick }
+            and after.helper.has_smith_struck == before.helper.has_smith_struck
+        }
+}
+
+spec fn a_swing_keeps_its_fault_until_it_lands(before: Job, after: Job) -> Bool {
+  after.is_swing_faulted == (before.is_swing_faulted and after.helper.swing() is not none)
+}
+
+// It lands at the end of a swing, and with the force of that swing.
+spec fn the_sledge_moves_metal_only_as_it_lands(before: Job, after: Job) -> Bool {
+  after.spares_far_and_cold_metal(before)
+    and if before.is_running()
+        and before.is_on_anvil()
+        and before.helper.swing() is some(swing)
+        and swing.aloft + tick >= swing.pace.beat {
+          after.is_struck_from(before, swing.pace.force)
+        } else {
+          after.bar.shape == before.bar.shape
+        }
+}
+
+// It's told the pace that was shown, and of nothing that isn't a landing.
+spec fn the_screen_is_told_of_each_landing(before: Job, after: Job) -> Bool {
+  if before.is_running() and before.helper.swing() is some(swing) and after.helper.swing() is none {
+    is_sledge = after.last_impact is some(:sledge(pace, _)) and pace == swing.pace
+    is_bare = after.last_impact is some(:bare_anvil)
+    after.last_impact_time == after.clock and if before.is_on_anvil() { is_sledge } else { is_bare }
+  } else {
+    after.last_impact == before.last_impact and after.last_impact_time == before.last_impact_time
+  }
+}
+
+spec fn out_of_the_fire_the_bar_only_cools(before: Job, after: Job) -> Bool {
+  if before.is_on_anvil() {
+    (every at in 0..section_count { after.bar.heat[at] <= before.bar.heat[at] })
+      and if before.is_running() {
+        after.is_on_anvil() and after.bar.is_cooled_from(before.bar, on_anvil: before.at)
+      }
+  }
+}
+
+// Each tick in the fire is a tick off the wait.
+spec fn the_fire_brings_the_bar_to_full_heat(before: Job, after: Job) -> Bool {
+  if before.is_running() and not before.is_on_anvil() {
+    after.fire_left == before.fire_left - tick
+      and after.bar.is_warmed_from(before.bar)
+      and if after.is_on_anvil() { after.bar.heat.all(heat => heat == bar.fire_heat) }
+  }
+}
