@@ -161,13 +161,6 @@ fn pace_to_show(job: Job) -> Pace {
   }
 }
 
-// The helper just after a blow that's struck now. Only the claims use this.
-fn helper_after_blow(job: Job) -> Helper {
-  var struck = copy job
-  struck.make_move(:strike)
-  struck.helper
-}
-
 // A ball crosses from one striker to the other in each beat. Below it is the row of paces.
 pub fn draw_beat(edit frame: Frame, job: Job, row: Int) {
   // YOU is lit just when a blow would count.
@@ -188,7 +181,7 @@ pub fn draw_beat(edit frame: Frame, job: Job, row: Int) {
   claim if job.helper.is_waved_off { Frame.put(text: " WAVED OFF ") called }
 
   // If a blow would wake the helper, the row picks out the swing that it would start, and no other.
-  claim if job.helper.stance is :resting and helper_after_blow(job).swing() is some(swing) {
+  claim if job.helper.stance is :resting and job.after_move(:strike).helper.swing() is some(swing) {
     every pace: Pace {
       Frame.put(
         text: "{pace.name}, {pace.weight}",

@@ -192,19 +192,6 @@ pub fn Job.advance(edit self) {
   }
 }
 
-// The job as it will be after this many ticks, if no key is touched.
-pub spec fn Job.after_waiting(self, ticks: Int) -> Job {
-  if ticks <= 0 { return self }
-  var job = @after_waiting(ticks - 1)
-  job.advance()
-  job
-}
-
-// How long it is until the bar is out of the fire, or the job ends.
-pub spec fn Job.wait_left(self) -> Duration {
-  if @is_running() { min(@fire_left, @order.time_allowed - @clock) } else { 0s }
-}
-
 // The rest of the bar's time in the fire goes by.
 pub fn Job.wait_out_fire(edit self) {
   spec before = old self
@@ -242,22 +229,4 @@ fn Job.land_sledge(edit self, pace: Pace) {
 fn Job.record(edit self, impact: Impact) {
   @last_impact = impact
   @last_impact_time = @clock
-}
-
-// The faults that these steps cost before the sledge next lands. A step with no move is a tick.
-// The game doesn't call this. It's here for its claim, which is about a whole swing and not one
-// move.
-pub fn Job.cost_of_swing(self, steps: [Move?]) -> Int {
-  claim result <= 1
-
-  var job = self
-  for step in steps {
-    invariant job.faults == @faults or (job.faults == @faults + 1 and job.is_swing_faulted)
-
-    was_swinging = job.helper.swing() is not none
-    if step is some(move) { job.make_move(move) } else { job.advance() }
-    if was_swinging and job.helper.swing() is none { break }
-  }
-
-  job.faults - @faults
 }

@@ -1,5 +1,4 @@
-// The rules that a job is proved to keep, and the terms that they use. Only claims use this file,
-// and none of it is built into the game.
+// The rules that a job is proved to keep, and the terms that they use. Only claims use this file.
 part of job
 
 // ---- Terms ----
@@ -54,6 +53,26 @@ spec fn Job.starts_swings_afresh(self, before: Job) -> Bool {
   before.helper.swing() is not none
     or @helper.swing() is none
     or @helper.swing() == Swing { pace: pace_of(@helper.blows), aloft: 0s }
+}
+
+// The job as it would be just after this move.
+pub spec fn Job.after_move(self, move: Move) -> Job {
+  var job = self
+  job.make_move(move)
+  job
+}
+
+// The job as it will be after this many ticks, if no key is touched.
+pub spec fn Job.after_waiting(self, ticks: Int) -> Job {
+  if ticks <= 0 { return self }
+  var job = @after_waiting(ticks - 1)
+  job.advance()
+  job
+}
+
+// How long it is until the bar is out of the fire, or the job ends.
+pub spec fn Job.wait_left(self) -> Duration {
+  if @is_running() { min(@fire_left, @order.time_allowed - @clock) } else { 0s }
 }
 
 // ---- What a move does ----
@@ -250,4 +269,25 @@ spec fn the_fire_brings_the_bar_to_full_heat(before: Job, after: Job) -> Bool {
       and after.bar.is_warmed_from(before.bar)
       and if after.is_on_anvil() { after.bar.heat.all(heat => heat == bar.fire_heat) }
   }
+}
+
+// ---- What a whole swing does ----
+
+// The faults that these steps cost before the sledge next lands. A step with no move is a tick.
+// The game doesn't call this. It's ordinary code only because a spec function can't assume that
+// `make_move` returns, and its proof needs that.
+pub fn Job.cost_of_swing(self, steps: [Move?]) -> Int {
+  // No swing costs more than one.
+  claim result <= 1
+
+  var job = self
+  for step in steps {
+    invariant job.faults == @faults or (job.faults == @faults + 1 and job.is_swing_faulted)
+
+    was_swinging = job.helper.swing() is not none
+    if step is some(move) { job.make_move(move) } else { job.advance() }
+    if was_swinging and job.helper.swing() is none { break }
+  }
+
+  job.faults - @faults
 }
