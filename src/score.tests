@@ -1,7 +1,6 @@
 import ./order { Order }
-import ./smith { next_move }
+import ./smith { forged }
 import ./tempo { Pace }
-import ./ticks { tick }
 
 expect Score(80, 30, 2) == Score { for_fit: 800, for_time: 72, for_faults: -10 }
 expect Score(80, 30, 2).total() == 862
@@ -22,24 +21,6 @@ test "each verdict is given from its own fit up" {
 }
 
 // The rest of this file has a simple smith play whole jobs, to check that the game is fair.
-
-// One stray blow changes the rest of a job, so each way of working is tried by ten smiths, who
-// differ in how many ms they take over a key.
-const key_times = [160, 170, 180, 190, 200, 210, 220, 230, 240, 250]
-
-// Works at the pace `roughing` until the fit reaches 70%, and then at the pace `finishing`.
-fn forged(order: Order, roughing: Pace, finishing: Pace, reheats: Bool = true) -> List<Job> {
-  key_times.map(key_time => {
-    var job = Job.new(order)
-    while not job.is_over() {
-      pace = if order.fit(job.bar.shape) < 70 { roughing } else { finishing }
-      if next_move(job, pace, reheats) is some(move) { job.make_move(move) }
-      for _ in 0..key_time / tick.ms() { job.advance() }
-    }
-
-    job
-  })
-}
 
 fn points(jobs: [Job]) -> Int { jobs.sum(job => score_of(job).total()) }
 

@@ -1,7 +1,7 @@
 import ./bar { Face }
 import ./order { Order, pattern }
 import ./samples { moments_of }
-import ./smith { next_move }
+import ./smith { perfect_chisel }
 
 test "the screen lays this piece over its pattern, and adds up what it earned" {
   order = each(Order.all)
@@ -62,20 +62,6 @@ fn expect_whole_pattern(job: Job) {
     expect side[column] == pattern(job.order).thickness[at]
     expect above[column] == pattern(job.order).width[at].round_up(2)
   }
-}
-
-fn perfect_chisel() -> Job {
-  for ticks_per_key in 16..=25 {
-    var job = Job.new(:chisel)
-    while not job.is_over() {
-      if next_move(job, :steady, reheats: true) is some(move) { job.make_move(move) }
-      for _ in 0..ticks_per_key { job.advance() }
-    }
-
-    if job.order.fit(job.bar.shape) == 100 { return job }
-  }
-
-  panic("no smith made it fit")
 }
 
 test "a piece with a fit of 100% doesn't hide its pattern" {

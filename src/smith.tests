@@ -1,7 +1,9 @@
 // A simple smith, who works toward the pattern.
 import ./bar { Face, Section, section_count }
 import ./job { Job, Move }
+import ./order { Order }
 import ./tempo { Pace }
+import ./ticks { tick }
 
 // The highest spot that isn't too far to go.
 fn best_spot(job: Job) -> (Face, Section) {
@@ -17,7 +19,7 @@ fn best_spot(job: Job) -> (Face, Section) {
   best
 }
 
-pub fn next_move(job: Job, pace: Pace, reheats: Bool) -> Move? {
+fn next_move(job: Job, pace: Pace, reheats: Bool) -> Move? {
   if job.order.fit(job.bar.shape) == 100 { return :hand_in }
   if job.is_in_fire() { return none }
   if reheats and job.bar.heat[job.at] < 750 * bar.degree { return :reheat }
@@ -32,16 +34,41 @@ pub fn next_move(job: Job, pace: Pace, reheats: Bool) -> Move? {
   if face != job.face { :turn } else { none }
 }
 
-// A chisel whose fit has just been brought to 100% by the smith's own blow, and not by the sledge.
-pub fn fitted_by_hand() -> Job {
-  for ticks_per_key in 16..=25 {
-    var job = Job.new(:chisel)
-    while not job.is_over() and job.order.fit(job.bar.shape) < 100 {
-      if next_move(job, :steady, reheats: true) is some(move) { job.make_move(move) }
-      if job.order.fit(job.bar.shape) == 100 { return job }
-      for _ in 0..ticks_per_key { job.advance() }
-    }
-  }
+// One stray blow changes the rest of a job, so each way of working is tried by ten smiths, who
+// differ in how long they take over a key.
+const key_times = [160ms, 170ms, 180ms, 190ms, 200ms, 210ms, 220ms, 230ms, 240ms, 250ms]
 
-  panic("no smith made it fit with a blow of their own")
+// Works at the pace `roughing` until the fit reaches 70%, and then at the pace `finishing`. A smith
+// who `stops_at_fit` leaves the job as it is after the move that finds the fit at 100%.
+pub fn forged(
+  order: Order,
+  roughing: Pace,
+  finishing: Pace,
+  reheats: Bool = true,
+  stops_at_fit: Bool = false,
+) -> List<Job> {
+  key_times.map(key_time => {
+    var job = Job.new(order)
+    while not job.is_over() {
+      pace = if order.fit(job.bar.shape) < 70 { roughing } else { finishing }
+      if next_move(job, pace, reheats) is some(move) { job.make_move(move) }
+      if stops_at_fit and order.fit(job.bar.shape) == 100 { break }
+      for _ in 0..key_time / tick { job.advance() }
+    }
+
+    job
+  })
+}
+
+// A chisel that fits, and has been handed in.
+pub fn perfect_chisel() -> Job {
+  jobs = forged(:chisel, :steady, :steady)
+  jobs.first_where(job => job.order.fit(job.bar.shape) == 100) else panic("no smith made it fit")
+}
+
+// A chisel whose fit has just been brought to 100% by the smith's own blow. If the sledge had done
+// it, the smith's last move would have been to hand it in.
+pub fn fitted_by_hand() -> Job {
+  jobs = forged(:chisel, :steady, :steady, stops_at_fit: true)
+  jobs.first_where(job => not job.is_over()) else panic("no smith's own blow made it fit")
 }
