@@ -1,7 +1,7 @@
-import ./bar { Section, black_heat, section_count }
-import ./frames { drawn, words_in }
+import ./bar { Section, black_heat }
+import ./frames { drawn, gauge_of, numbers_in, words_in }
 import ./job { Move }
-import ./order { Order, pattern }
+import ./order { Order }
 import ./samples { moments_of }
 import ./tempo { Pace, pace_of }
 
@@ -33,17 +33,6 @@ test "the heat in the header tells what a blow will move" {
     units = if degrees > 900 { 2 } else if degrees > 600 { 1 } else { 0 }
     expect struck.last_impact == :hand(min(units, job.bar.shape.heights(job.face)[job.at] - 2))
   }
-}
-
-fn gauge_of(job: Job, face: Face) -> List<Int> {
-  List.filled_by(
-    section_count,
-    at => job.bar.shape.heights(face)[at] - pattern(job.order).heights(face)[at],
-  )
-}
-
-fn numbers_in(frame: Frame, row: Int) -> List<Int> {
-  words_in(frame, row).filter_map(word => word.to_int())
 }
 
 // Each text in this row that has such a style, and the column where it starts.

@@ -1,4 +1,5 @@
 import ./bar { stock }
+import ./frames { eighths_in }
 
 fn picture_of(order: Order, shape: Shape, face: Face) -> Picture {
   Picture(order, shape, face, [palette.cold_iron; section_count])
@@ -51,24 +52,7 @@ test "a number is green just when it's within two of zero" {
 }
 
 // How many eighths of a cell have this color, in the whole frame.
-fn area_of(color: Color, frame: Frame) -> Int {
-  var area = 0
-  for run in frame.runs().join([]) {
-    (lower, upper) = if run.style.reverse {
-      (run.style.background, run.style.color)
-    } else {
-      (run.style.color, run.style.background)
-    }
-
-    for glyph in run.text.chars {
-      depth = " ▁▂▃▄▅▆▇".char_list().find(glyph) else 8
-      if lower == color { area += depth }
-      if upper == color { area += 8 - depth }
-    }
-  }
-
-  area
-}
+fn area_of(color: Color, frame: Frame) -> Int { eighths_in(frame, color, 0, frame.rows - 1).sum() }
 
 test "from above, a spot that's six units too narrow has some blue" {
   var worked = bar.Bar.new(), frame = Frame.new((2, 6))

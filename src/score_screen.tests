@@ -1,4 +1,5 @@
 import ./bar { Face }
+import ./frames { eighths_in, gauge_of, numbers_in }
 import ./order { Order, pattern }
 import ./samples { moments_of }
 import ./smith { perfect_chisel }
@@ -13,11 +14,7 @@ test "the screen lays this piece over its pattern, and adds up what it earned" {
     rows = frame.text().lines().map(line => line.words().list().join(" "))
 
     for (face, row) in [(Face.flat, 9), (Face.edge, 18)] {
-      excess = List.filled_by(
-        section_count,
-        at => job.bar.shape.heights(face)[at] - pattern(order).heights(face)[at],
-      )
-      expect rows[row].words().filter_map(word => word.to_int()) == excess
+      expect numbers_in(frame, row) == gauge_of(job, face)
     }
 
     fit = order.fit(job.bar.shape)
@@ -32,31 +29,12 @@ test "the screen lays this piece over its pattern, and adds up what it earned" {
   }
 }
 
-// How many eighths of each cell in these rows are chalk, added up for each column of the screen.
-fn chalk_in(frame: Frame, first_row: Int, last_row: Int) -> List<Int> {
-  var heights = List.filled(frame.columns, 0)
-  for runs in frame.runs()[first_row..=last_row] {
-    var column = 0
-    for run in runs {
-      for glyph in run.text.chars {
-        depth = " ▁▂▃▄▅▆▇█".char_list().find(glyph) else 0
-        if run.style.color == palette.chalk {
-          heights[column] += if run.style.reverse { 8 - depth } else { depth }
-        }
-
-        column += 1
-      }
-    }
-  }
-
-  heights
-}
-
 // Reads the pattern back from the middle column of each of its sections.
 fn expect_whole_pattern(job: Job) {
   var frame = Frame.new((80, 24))
   draw(edit frame, job)
-  (side, above) = (chalk_in(frame, 3, 8), chalk_in(frame, 12, 17))
+  side = eighths_in(frame, palette.chalk, 3, 8)
+  above = eighths_in(frame, palette.chalk, 12, 17)
   for at in 0..section_count {
     column = pattern_column + 3 * at + 1
     expect side[column] == pattern(job.order).thickness[at]
