@@ -2,6 +2,7 @@
 import extra/tui { Frame, Style }
 import ./advice { Advice, Tone, warning }
 import ./bar { Face, Heat, degree }
+import ./beat
 import ./hammers
 import ./job { Job }
 import ./palette { alarm, faint, ink, plain, strong }
@@ -26,9 +27,8 @@ const flames = [
 
 pub fn draw(edit frame: Frame, job: Job, advice: Advice) {
   // The header, the beat and the advice are in every frame, even in the fire or a pause.
-  claim draw_header(job: job) called and hammers.draw_beat(job: job) called
+  claim draw_header(job: job) called and beat.draw(job: job) called
   claim draw_advice(advice: advice) called
-  claim Frame.put(text: "Peen blows {job.peens_left}") called
 
   // The picture under the hammers is of the face that they'll hit, and the lower one of the other.
   claim any Picture.draw_from_side(shown) returned _ {
@@ -63,8 +63,7 @@ pub fn draw(edit frame: Frame, job: Job, advice: Advice) {
   frame.put(1, 2, "Striking the {measure(job.face)}", plain)
   frame.put(1, above_row, "Turn for the {measure(job.face.turned())}", faint)
 
-  hammers.draw_beat(edit frame, job, beat_row)
-  frame.put(1, beat_row, "Peen blows {job.peens_left}", plain)
+  beat.draw(edit frame, job, beat_row)
   draw_advice(edit frame, advice)
 }
 

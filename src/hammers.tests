@@ -1,5 +1,7 @@
 import ./bar { section_count, stock }
+import ./beat
 import ./picture { Picture }
+import ./tempo { Pace }
 
 const column = 38
 const bar_row = 7
@@ -15,7 +17,7 @@ const no_bar = Backdrop {
 fn drawn(job: Job) -> List<Text> {
   var frame = Frame.new((80, 12))
   draw(edit frame, no_bar, job, column, bar_row)
-  draw_beat(edit frame, job, 10)
+  beat.draw(edit frame, job, 10)
   frame.text().lines().map(line => "{line}")
 }
 

@@ -85,6 +85,23 @@ pub fn Job.is_out_of_turn(self) -> Bool {
   not @is_over() and @can_swing_hammer() and not @helper.is_smiths_turn()
 }
 
+// The pace that the player is told to expect. A resting helper's next swing takes its pace from the
+// blow that wakes them. No blow that follows five seconds in the fire can set any but the slowest.
+pub fn Job.next_pace(self) -> Pace {
+  // If a blow would wake the helper, this is the pace of the swing that it would start.
+  claim if @helper.stance is :resting and @after_move(:strike).helper.swing() is some(swing) {
+    result == swing.pace
+  }
+
+  if @is_in_fire() {
+    :slow
+  } else if @helper.stance is :resting {
+    pace_of(@helper.blows + [@clock])
+  } else {
+    @helper.pace()
+  }
+}
+
 pub fn Job.peen_refusal(self, aim: Aim) -> Refusal? {
   claim (result is none) == @can_peen(aim)
 

@@ -56,7 +56,7 @@ spec fn Job.starts_swings_afresh(self, before: Job) -> Bool {
 }
 
 // The job as it would be just after this move.
-pub spec fn Job.after_move(self, move: Move) -> Job {
+spec fn Job.after_move(self, move: Move) -> Job {
   var job = self
   job.make_move(move)
   job

@@ -3,6 +3,7 @@
 // there too.
 import extra/tui { Color, Style }
 import ./bar { Heat, black_heat, degree }
+import ./tempo { Pace }
 
 pub const dark: Color = :rgb(18, 16, 16)
 pub const chalk: Color = :rgb(110, 160, 235)
@@ -17,6 +18,12 @@ pub const faint = ink(:rgb(128, 122, 116))
 pub const strong = Style { ..ink(:rgb(255, 200, 90)), bold: true }
 pub const good = ink(:rgb(120, 205, 120))
 pub const alarm = Style { ..ink(:rgb(255, 95, 80)), bold: true }
+
+pub table pace_style(pace: Pace) -> Style {
+  :slow   => good
+  :steady => strong
+  :quick  => alarm
+}
 
 pub fn glow(heat: Heat) -> Color {
   // Iron looks black just when it won't move.
