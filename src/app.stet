@@ -197,7 +197,7 @@ pub fn App.skip_fire_if_due(edit self) {
 }
 
 // Lets real time go by without the job, which won't make up for it later.
-pub fn App.skip_to(edit self, now: Duration) {
+pub fn App.stand_still_until(edit self, now: Duration) {
   claim @job == old @job and @notices == old @notices and @played_to >= now
   claim @has_noted_time(old self, now)
 

@@ -52,9 +52,9 @@ fn draw_swing(edit frame: Frame, backdrop: Backdrop, swing: Swing, column: Int, 
   (aside, row) = if left <= fall_time {
     (0, bar_row - ((bar_row - highest_row) * left.ms()).ceil_div(fall_time.ms()))
   } else {
-    lift_time = (swing.pace.beat - fall_time).ms()
-    to_go = max(lift_time - 2 * swing.aloft.ms(), 0)
-    (12 * to_go / lift_time, highest_row + 2 * to_go / lift_time)
+    backswing_ms = (swing.pace.beat - fall_time).ms()
+    to_go = max(backswing_ms - 2 * swing.aloft.ms(), 0)
+    (12 * to_go / backswing_ms, highest_row + 2 * to_go / backswing_ms)
   }
 
   draw_sledge(edit frame, backdrop, column + aside, row, steel)

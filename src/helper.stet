@@ -1,6 +1,6 @@
 // The helper, who swings the sledge on the beats between the smith's blows. This module is only
-// told whether the bar is on the anvil and when the smith waves, so only those blows can set the
-// tempo.
+// told when the smith strikes or waves, and whether the bar is on the anvil. Of those, only the
+// blows set the tempo.
 import ./tempo { Pace, pace_of }
 import ./ticks { tick }
 

@@ -9,7 +9,7 @@ import ./tempo { Pace, hand_force, pace_of }
 import ./ticks { tick }
 
 // How long the smith's hammer takes to come up after a blow that's struck alone.
-const lift_time = 500ms
+const hammer_down_time = 500ms
 
 // The peen scars the iron, so a job has only this many of its blows.
 const peen_blows = 8
@@ -176,7 +176,7 @@ fn Job.peen(edit self, aim: Aim) {
 fn Job.count_blow(edit self, moved: Units) {
   proved require @can_swing_hammer() and @helper.is_smiths_turn()
 
-  if @helper.is_smith_alone() { @hammer_up_time = @clock + lift_time }
+  if @helper.is_smith_alone() { @hammer_up_time = @clock + hammer_down_time }
   @helper.hear_blow(@clock)
   @record(:hand(moved))
 }

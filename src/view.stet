@@ -77,7 +77,7 @@ fn keep_time(edit app: App, is_seen: Bool) {
     app.catch_up(ui.elapsed())
     app.skip_fire_if_due()
   } else {
-    app.skip_to(ui.elapsed())
+    app.stand_still_until(ui.elapsed())
   }
 }
 
