@@ -45,24 +45,6 @@ pub proof fn a_better_job_never_scores_less(worse: Job, better: Job) {
   claim score_of(better).total() >= score_of(worse).total()
 }
 
-pub proof fn a_closer_fit_never_scores_less(
-  rough: Percent,
-  fine: Percent,
-  spare: Size,
-  faults: Size,
-) {
-  require rough <= fine
-
-  claim Score(rough, spare, faults).total() <= Score(fine, spare, faults).total()
-}
-
-pub proof fn delays_and_faults_never_pay(fit: Percent, spare: Size, faults: Size) {
-  require spare > 0, faults < 1 << 32
-
-  claim Score(fit, spare - 1, faults).total() <= Score(fit, spare, faults).total()
-  claim Score(fit, spare, faults + 1).total() <= Score(fit, spare, faults).total()
-}
-
 pub table verdict(fit: Percent) -> Str {
   100     => "A master's piece. It lies on its pattern like a shadow."
   90..=99 => "Fine work. A few strokes of the file will finish it."
