@@ -96,7 +96,7 @@ pub fn App.make_move(edit self, move: Move) {
   claim Job.advance never called and Job.new never called
   claim @is_paused == old @is_paused and @played_to == old @played_to
 
-  // So do the notices, and no reason is given for a peen that has just struck.
+  // The notices see the same move, and no reason is given for a peen that has just struck.
   spec before = old self
   claim if @is_paused {
     @notices == before.notices
