@@ -1,10 +1,23 @@
 # Strike in Your Turn
-A blacksmithing game for the terminal. You and a helper with a sledge strike on alternate beats. Between blows you slide and turn a cooling bar, to push its metal into a chisel, a spoon or a hook. The finished piece is laid over its pattern and scored, with the whole pattern drawn beside it.
+This is a blacksmithing game for the terminal, about keeping time with a partner. You and a helper with a sledge strike on alternate beats. Between blows you slide and turn a cooling bar, to push its metal into a chisel, a spoon or a hook before the deadline. The finished piece is laid over its pattern and scored, with the whole pattern drawn beside it.
+
+## Building it
+You need the Stet toolchain. From the top of this project, the first command builds the game, and the second starts it.
 
     stet build
     tmp/main
 
 It needs a terminal of at least 80 by 24, and looks best in full color. With no color at all, go by the numbers and not the picture. It's meant for a local terminal. A slow or uneven link, such as ssh, can leave the screen behind, hide a swing, cost you faults, and turn an arrow key into a peen blow.
+
+## A first job
+1. Press Enter to take the order for a chisel. The clock won't start until you strike.
+2. Press ← four times, to bring the tip under the hammers. The marked number is +13, so the tip is 13 units too thick.
+3. Press Space once, and the number drops to +11. Now just watch. The helper strikes three times and then rests, and the number is 0.
+4. Press →. The tip's metal has been pushed into this section, which is at +20.
+5. Press W to wave the helper off, F to put the bar in the fire, and Tab to skip the wait. The heat is back at 1200°C.
+6. Within a few seconds, press S. The peen turns 2 units of thickness into width, and leaves +18.
+7. Press Enter to hand the piece in. Its fit is 16%, and the score depends on how long you took.
+8. Press Q to quit, or R to try for a better fit.
 
 ## How to play
 | Key | In the forge |
@@ -46,59 +59,28 @@ If you call the helper back while that last swing is still up, all goes on as if
 Each percent of fit earns 10 points. Each spare second earns up to 3, in proportion to the fit, and each fault costs 5. Your first blow out of turn during a swing is a fault, and any more before that swing lands cost nothing.
 
 ## What's proved
-These hold for every move and every tick of any job.
-- No blow makes or loses metal, or cuts through the bar. Each pattern takes exactly one bar's metal.
-- A blow changes only the section under the hammers and the next ones, by just the units that NOTES.md gives. Nothing else moves metal. On a given spot, a harder blow or more heat never moves less, and black iron doesn't move.
-- Each swing takes its pace from your last three blows alone, and quicker blows never make it slower or softer. When the helper starts a swing or rests depends only on when you struck and waved, and on whether the bar is in the fire.
-- The sledge moves metal only at the end of a swing that has lasted its whole beat, at least 0.4 seconds, and with that swing's force. None of your moves hurries or alters a swing.
-- From when you wave the helper off until you call the helper back, no swing starts. If the same swing is still up when you call, the two waves have changed nothing. Otherwise the helper rests until your next blow. Every job starts with the helper working, and a wave does nothing before the first blow.
-- Alone, you make no faults. For half a second after each blow that you strike alone, Space and the peen change nothing in the job, and no swing is up.
-- No job gets more than eight peen blows. Each one that you're charged for moved as many units as Space would, at least one, and all to where you aimed. It counts toward the pace.
-- The peen strikes just when you're alone, the bar is on the anvil, your hammer is up, you have a peen blow left and it would move metal. Otherwise it changes nothing in the job.
-- Besides those that you strike alone, you get at most one blow between two of the sledge's. A blow in turn always counts once your hammer is up, and one out of turn moves nothing and doesn't set the pace. Only you slide or turn the bar.
-- Your first blow out of turn in a swing is always a fault, and nothing else is. No swing costs more than one.
-- No job ends, reaches the score screen or sets a best score before your first blow.
-- The bar gets hotter only in the fire. It goes there only when you reheat it, and comes out at full heat after five seconds on the clock.
-- A skip leaves the whole job as waiting without touching a key would have. It takes just the time that was left in the fire, and is never a blow or a fault. If the deadline comes first, the job ends there, and its score counts toward your best.
-- A skip that you ask for in the fire happens at once, unless a swing is up. No part of a swing is ever skipped. Asking does nothing in a pause, on the anvil or away from the forge.
-- The fit is 100% just when every number is within 2. If one shape is nowhere further from the pattern than another, or has fewer units that are out by more than 2, its fit is no lower.
-- The game's score is the points given above. For the same order, a job with no lower a fit, no more time and no more faults never scores less. An unworked bar scores nothing.
-- A key makes at most one move. A paused job takes no moves, and its clock stands still. The score screen comes up only when the job has ended.
-- Apart from skips, a running job's clock keeps to the time that the game is told. After a stall, it jumps 0.1 seconds at most.
+`stet prove` checks these for every move and every moment of any job.
 
-These are proved of what the game asks to have drawn. It's only tested that each is put in the right place, that nothing is drawn over it, and that the screen shows a pause just when there is one.
-- YOU is lit just when Space would count: the bar is on the anvil, your hammer is up, and it's your turn or you're alone. A pause leaves it as it was, though Space does nothing then.
-- Every frame of the forge has the number of peen blows left, and "WAVED OFF" if the helper is.
-- The ball goes out evenly over each swing, and comes back evenly over one beat of your pace. Every frame of the forge that has a swing names its weight.
-- Whenever a blow would wake a resting helper, the row of paces picks out the swing that it would start, and neither of the others.
-- "Out of turn!" is there for a whole second of play after any blow out of turn, unless the job ends first. Pauses and skips don't use up that second.
-- While the bar is in the fire and a skip is waiting, the advice says so, except in a pause or behind "Out of turn!".
-- "It fits!" is there whenever the fit is 100%, warning or not, except in a pause or the fire.
-- The header has the fit, the faults and the heat of the section under the hammers. That heat is 600°C or less just when the iron is too cold to move.
-- The score screen has the job's own fit and score. On both screens, each picture is made from the right face of the bar and of its pattern, and the score screen also draws both faces of the pattern by itself.
+- **The metal.** No blow makes or loses metal, or cuts through the bar, and each pattern takes exactly one bar's metal. Only a blow moves metal, by just the units that NOTES.md gives. On a given spot, a harder blow or more heat never moves less, and black iron doesn't move.
+- **The helper.** Each swing takes its pace from your last three blows alone. The sledge moves metal only once the swing has lasted its whole beat, and with that swing's force. None of your moves hurries or alters one. No swing starts while the helper is waved off.
+- **Turns and faults.** Besides those that you strike alone, you get at most one blow between two of the sledge's. A blow out of turn moves nothing. The first in a swing is a fault, and nothing else is.
+- **Working alone.** After each blow your hammer is down for half a second. No job gets more than eight peen blows, and each moves as much as Space would, all to where you aimed. A peen key that can't move metal changes nothing in the job.
+- **The fire and the clock.** The bar gets hotter only in the fire, and comes out at full heat after five seconds. A skip leaves the job as waiting would have, and never cuts a swing short. A paused job takes no moves, and its clock stands still. Apart from skips, the clock jumps 0.1 seconds at most, even after a stall.
+- **The score.** It's the points given above, and the fit is 100% just when every number is within 2. For the same order, a job with no lower a fit, no more time and no more faults never scores less. An unworked bar scores nothing, and no job is scored before your first blow.
+
+The next two are proved of what the game asks to have drawn. It's only tested that each thing is in the right place, with nothing drawn over it.
+
+- **The forge and the score screen.** They have the job's own fit, and pictures of the right faces of the bar. The forge names each swing's weight, and the ball moves evenly with the beat. Outside a pause, YOU is lit just when Space would count. If a blow would wake the helper, the row of paces picks out the swing that it would start.
+- **The advice.** "Out of turn!" is there for a whole second of play after any blow out of turn, unless the job ends first. Only a pause or the fire hides "It fits!". The reason why a peen key did nothing is true when you press it.
+
+The proofs are about calls that return. Indexes and arithmetic that the compiler couldn't prove safe are checked as the game runs, so a panic at one of those checks isn't ruled out.
 
 ## What's only tested
-- The rest of what's drawn: the hammers, the labels, the gauges and their marked spots, the outlines, the time left and the other advice. A restless smith plays each order to its end, and at hundreds of moments the screen is checked against the job, and against what happens next.
-- That a spot of any size up to 48 units is drawn at that size, with pale or blue if it doesn't fit. The curves between sections have only a few examples.
-- That the picture's colors keep their meanings with 16, 256 or all colors.
-- That the advice is true for as long as it's shown, in short runs of random keys. That leaves out why a peen key did nothing.
-- That the warning goes when its second is up, and gives way to the pause message.
-- That the advice says why a peen key did nothing, and for just a second of play. The reason is proved to be true when you press the key, and to end with a peen blow that works. Short of that or a skip, it stays up even if it stops being true.
-- That a wait is skipped, or said to be, only if you ask, and that a skip which was waiting for a swing happens as soon as that has landed.
-- That the handles and sparks leave no black where the metal is.
-- That the sledge is put down, and what the line of keys offers.
-- That the pattern on the score screen can be read back whole, whatever the piece.
-- That Q pauses a job whose clock is running, does nothing for a real second after time runs out, and otherwise quits.
-- That Esc goes back to the same order, and is offered just while it works.
-- Which pace the row picks out at other times: in the fire, while you're alone or your hammer is down, and while the helper is working.
-- That striking as the ball reaches YOU holds each pace.
-- Which key does what.
-- That the game is told the real time, and that it stands still in a small or frozen terminal.
-- The forces in the table above, and that a new order starts with a new bar.
-- That a job which you hand in, or whose time runs out without a skip, counts toward your best. Keeping the better of two scores is proved.
-- The balance. Simulated smiths play every order, to check that it can be finished and that easing off and reheating pay. They don't wave or peen.
+`stet test --scripts` checks these on examples and on random keys. One script plays the built program on a pseudo-terminal.
 
-One script plays the built program on a pseudo-terminal.
-
-## What's checked as it runs
-Indexes and arithmetic that the compiler couldn't prove safe. The proofs are about calls that return, so they don't rule out a panic at one of those checks.
+- **The keys.** The tests cover which key does what, when Q pauses or quits, what Esc goes back to, and what the line of keys offers. They also check that a wait is skipped only if you ask, and they play the first job above.
+- **The rest of the screen.** A simulated smith plays each order, and at hundreds of moments the hammers, pictures, numbers, time left and row of paces are checked against the job. Other tests check that the colors keep their meanings with 16, 256 or all colors.
+- **The rest of the advice.** The tests check that each line is true while it's shown, apart from the peen's reason, which stays for its second even if it stops being true.
+- **Real time.** The tests check that the game keeps to it, that it stands still in a small or frozen terminal, and that striking as the ball reaches YOU holds each pace.
+- **New jobs and best scores.** The tests check that each job starts with a new bar, and that a finished one counts toward your best.
+- **The balance.** The forces in the table above are tested. Simulated smiths check that every order can be finished, and that easing off and reheating pay. They don't wave or peen.
