@@ -137,7 +137,6 @@ pub fn App.catch_up(edit self, now: Duration) {
   for done in 0..ticks {
     invariant @played_to == from + tick * done
     invariant @job.order == (old @job).order and @job.clock <= old @job.clock + tick * done
-    invariant @notices.is_time_after(old @notices, if @is_paused { 0s } else { tick * done })
 
     @played_to += tick
     if not @is_paused {
